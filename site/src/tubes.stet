@@ -1,0 +1,70 @@
+// How a chain of tubes carries one steady tone. Each tube turns the pressure and the flow of air at
+// its far end into those at its near end, so this starts at the lips and works back to the vocal
+// folds. Nothing here knows about overtones: the resonances come out of the widths alone.
+import math { pi, tau }
+import ./mouth { tube_length }
+
+// In millimeters a second, for warm, damp air.
+const speed_of_sound = 350_000.0
+
+// The soft walls of the throat soak up far more sound than the palate and the teeth do. That's why
+// the small chamber in front of the tongue is the one that rings. Losses are for each millimeter.
+const soft_tubes = 21
+const soft_loss = 0.005
+const hard_loss_by_width = 0.002
+
+// A complex number, which gives the size and the timing of a vibration.
+data Phasor { real: F64, imaginary: F64 }
+Phasor is vector
+
+fn Phasor.times(self, other: Phasor) -> Phasor {
+  Phasor {
+    real: @real * other.real - @imaginary * other.imaginary,
+    imaginary: @real * other.imaginary + @imaginary * other.real,
+  }
+}
+
+fn Phasor.magnitude(self) -> F64 { (@real * @real + @imaginary * @imaginary).sqrt() }
+
+data Air { pressure: Phasor, flow: Phasor }
+
+// How many times stronger the flow is at the lips than at the vocal folds.
+pub fn gain(widths: [F64], hertz: F64) -> F64 {
+  at_folds = air_from_lips(widths, hertz).last() else return 0.0
+  1.0 / at_folds.flow.magnitude()
+}
+
+// The air at the near end of each tube, lips first, when a flow of 1 leaves the lips. It's empty if
+// a tube is shut, since then no flow can leave.
+fn air_from_lips(widths: [F64], hertz: F64) -> List<Air> {
+  opening = widths.last() else return []
+  if widths.any(width => width <= 0.0) { return [] }
+
+  wavenumber = tau * hertz / speed_of_sound
+  (sine, cosine) = ((wavenumber * tube_length).sin(), (wavenumber * tube_length).cos())
+  var air = air_outside(opening, wavenumber), found = List<Air>()
+  for tube, width in reverse widths {
+    loss = tube_length * (if tube < soft_tubes { soft_loss } else { hard_loss_by_width / width })
+    kept = Phasor { real: cosine, imaginary: loss * sine }
+    traded = Phasor { real: loss * cosine, imaginary: sine }
+    air = Air {
+      pressure: kept.times(air.pressure) + traded.times(air.flow) / area(width),
+      flow: kept.times(air.flow) + traded.times(air.pressure) * area(width),
+    }
+
+    found.push(air)
+  }
+
+  found
+}
+
+// The room pushes back on the air in the lips. A wider opening lets more sound escape.
+fn air_outside(opening: F64, wavenumber: F64) -> Air {
+  size = wavenumber * opening / 2.0
+  Air {
+    pressure: Phasor { real: size * size / 2.0, imaginary: 0.8 * size } / area(opening),
+    flow: Phasor { real: 1.0, imaginary: 0.0 },
+  }
+}
+
+fn area(width: F64) -> F64 { pi * width * width / 4.0 }
