@@ -1,0 +1,99 @@
+// How loud each multiple of the drone is, and which of them is whistling. The speaker and the
+// pictures are given the same Spectrum.
+import ./mouth { Mouth }
+import ./pitch { Centihertz, Drone, Overtone, highest_overtone, lowest_overtone }
+import ./tubes
+
+// A harmonic is the drone, which is number 1, or any of its multiples.
+pub const harmonic_count = 32
+pub type Harmonic = Int where 1 <= it <= harmonic_count
+
+// Levels are in tenths of a decibel. The drone of an open mouth is near 0.
+pub const decibel = 10
+pub const silence = -900
+pub const loudest = 300
+pub type Level = Int where silence <= it <= loudest
+
+// An overtone stands clear once it's this far above both of its neighbors.
+pub const clear_margin = 8 * decibel
+pub const faintest_whistle = -25 * decibel
+
+pub data Spectrum { drone: Drone, levels: [Level; harmonic_count] }
+pub data Whistle { overtone: Overtone, frequency: Centihertz }
+
+pub fn Spectrum.of_mouth(mouth: Mouth, drone: Drone) -> Spectrum {
+  claim result.drone == drone
+
+  // A closed mouth leaves a soft drone, in which each harmonic is 10 dB under the one before.
+  claim if mouth.is_closed() {
+    every i in 0..harmonic_count { result.levels[i] == max(-120 - 100 * i, -900) }
+  }
+
+  widths = mouth.tube_widths()
+  var levels: [Level; harmonic_count] = [silence; harmonic_count]
+  for i in 0..harmonic_count {
+    by_air = if mouth.is_closed() { silence } else { through_lips(widths, drone, i + 1) }
+    levels[i] = max(by_air, through_cheeks(i + 1))
+  }
+
+  Spectrum { drone, levels }
+}
+
+// The pressed voice of an overtone singer is bright, and loses little with each octave.
+const decibels_lost_by_octave = 1.8
+
+fn through_lips(widths: [F64], drone: Drone, harmonic: Harmonic) -> Level {
+  gain = tubes.gain(widths, pitch.hertz(drone.centihertz) * F64(harmonic))
+  decibels = 20.0 * gain.log10() - decibels_lost_by_octave * F64(harmonic).log2()
+  (decibels * F64(decibel)).round().to_int_clamped(silence, loudest)
+}
+
+// A dull hum gets out through the flesh, whatever the mouth does.
+fn through_cheeks(harmonic: Harmonic) -> Level {
+  max((-12 - 10 * (harmonic - 1)) * decibel, silence)
+}
+
+pub fn Spectrum.level(self, harmonic: Harmonic) -> Level { @levels[harmonic - 1] }
+
+// How far an overtone is above the louder of its neighbors.
+pub fn Spectrum.margin(self, overtone: Overtone) -> Int {
+  @level(overtone) - max(@level(overtone - 1), @level(overtone + 1))
+}
+
+fn Spectrum.stands_clear(self, overtone: Overtone) -> Bool {
+  @margin(overtone) >= clear_margin and @level(overtone) >= faintest_whistle
+}
+
+// Overtone `n` is 8 dB above both of its neighbors, and loud enough to hear.
+spec fn is_clear(levels: [Level], n: Int) -> Bool {
+  2 <= n < levels.size
+    and levels[n - 1] >= levels[n - 2] + 80
+    and levels[n - 1] >= levels[n] + 80
+    and levels[n - 1] >= -250
+}
+
+// The overtone to name. If several stand clear, it's the loudest.
+pub fn Spectrum.whistle(self) -> Whistle? {
+  claim if result is some(named) { is_clear(@levels, named.overtone) }
+  claim if result is some(named) { named.frequency == named.overtone * @drone.centihertz }
+  claim every n in 4..=19 {
+    if is_clear(@levels, n) {
+      result is some(named) and @levels[named.overtone - 1] >= @levels[n - 1]
+    }
+  }
+
+  var best: Overtone? = none
+  for overtone in lowest_overtone..=highest_overtone {
+    if not @stands_clear(overtone) { continue }
+    if best is some(other) and @level(other) >= @level(overtone) { continue }
+    best = overtone
+  }
+
+  overtone = try best
+  Whistle { overtone, frequency: @drone.times(overtone) }
+}
+
+pub proof fn closed_mouth_never_whistles(mouth: Mouth, drone: Drone) {
+  require mouth.lips == 0
+  claim Spectrum.of_mouth(mouth, drone).whistle() is none
+}
