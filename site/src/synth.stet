@@ -1,0 +1,97 @@
+// Turns a Spectrum into samples. There's a single clock, which turns once for each cycle of the
+// drone, and harmonic n is a sine of n times its angle. A mouth only sets how loud each sine is.
+import math { tau }
+import ./mouth { Mouth }
+import ./pitch { Drone }
+import ./spectrum { Level, Spectrum, decibel, harmonic_count }
+
+// These are the rates that Web Audio allows.
+pub type SampleRate = Int where 3000 <= it <= 768_000
+
+// A level of 0 dB is a sine of this height, unless all of them together would pass the ceiling.
+const unit_height = 0.2
+const ceiling = 0.9
+
+// Each sine takes about this long to follow a change, which would otherwise click.
+const smoothing_seconds = 0.018
+
+pub type Synth {
+  rate: SampleRate,
+  drone: Drone = :c3,
+  clock: Int = 0,
+  heights: [F64; harmonic_count] = [0.0; harmonic_count],
+  targets: [F64; harmonic_count] = [0.0; harmonic_count],
+}
+  claim 0 <= @clock < ticks_in_turn(@rate)
+
+pub fn Synth.new(rate: SampleRate) -> Synth { Synth { rate } }
+
+// With this many, a clock that gains n ticks at each sample turns at n hundredths of a hertz.
+fn ticks_in_turn(rate: SampleRate) -> Int { rate * 100 }
+
+// Moves toward a new sound. `loudness` goes from 0 for silence to 1.
+pub fn Synth.aim(edit self, sound: Spectrum, loudness: F64) {
+  claim @drone == sound.drone and @clock == old @clock and @rate == old @rate
+
+  @drone = sound.drone
+  scale = loudness * min(unit_height, ceiling / math.sum_of(sound.levels, amplitude))
+  for i, level in sound.levels {
+    // A sine over half of the sample rate would come out at some other, unrelated pitch.
+    can_be_played = 2 * (i + 1) * @drone.centihertz < ticks_in_turn(@rate)
+    @targets[i] = if can_be_played { scale * amplitude(level) } else { 0.0 }
+  }
+}
+
+fn amplitude(level: Level) -> F64 { 10.0.pow(F64(level) / F64(20 * decibel)) }
+
+pub fn Synth.fill(edit self, edit samples: [F32]) {
+  claim @drone == old @drone and @rate == old @rate
+  claim @clock == (old @clock + samples.size * @drone.centihertz) % (@rate * 100)
+
+  for i in 0..samples.size { samples[i] = F32(@sample_at(@clock_after(i))) }
+  @clock = @clock_after(samples.size)
+}
+
+fn Synth.clock_after(self, samples: Size) -> Int {
+  (@clock + samples * @drone.centihertz) % ticks_in_turn(@rate)
+}
+
+fn Synth.sample_at(edit self, ticks: Int) -> F64 {
+  angle = tau * F64(ticks) / F64(ticks_in_turn(@rate))
+  pull = 1.0 / (smoothing_seconds * F64(@rate))
+
+  // Each sine follows from the two below it, as sin (n + 1)a = 2 cos a sin na - sin (n - 1)a.
+  twice_cosine = 2.0 * angle.cos()
+  var below = 0.0, sine = angle.sin(), sum = 0.0
+  for i in 0..harmonic_count {
+    @heights[i] = approach(@heights[i], @targets[i], pull)
+    sum += @heights[i] * sine
+    (below, sine) = (sine, twice_cosine * sine - below)
+  }
+
+  sum
+}
+
+// The last step is a jump, since numbers that dwindle forever become very slow to multiply.
+fn approach(height: F64, target: F64, pull: F64) -> F64 {
+  if height.is_near(target, 1e-9) { target } else { height + (target - height) * pull }
+}
+
+// Whichever mouth is sung through, the drone gets through the same cycles in the same time.
+pub proof fn mouth_never_bends_drone(
+  synth: Synth,
+  drone: Drone,
+  one: Mouth,
+  other: Mouth,
+  block: List<F32>,
+) {
+  claim clock_after_singing(synth, drone, one, block)
+    == clock_after_singing(synth, drone, other, block)
+}
+
+fn clock_after_singing(start: Synth, drone: Drone, shape: Mouth, block: List<F32>) -> Int {
+  var synth = copy start, samples = copy block
+  synth.aim(Spectrum.of_mouth(shape, drone), 1.0)
+  synth.fill(edit samples)
+  synth.clock
+}
