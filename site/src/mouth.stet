@@ -4,8 +4,9 @@ import ./curves { ease, mix }
 
 pub const tube_count = 44
 pub const tube_length = 4.0
+pub const length: F64 = F64(tube_count) * tube_length
 pub const teeth_along = 160.0
-pub const widest_lips = 16.0
+const widest_lips = 16.0
 
 // The crest of the tongue slides between these two places.
 pub const crest_back = 100.0
@@ -26,6 +27,8 @@ pub data Mouth { reach: Amount, lift: Amount, lips: Amount }
 
 pub fn Mouth.is_closed(self) -> Bool { @lips == 0 }
 
+pub fn Mouth.lip_gap(self) -> F64 { widest_lips * share(@lips) }
+
 pub fn Mouth.crest_along(self) -> F64 { mix(crest_back, crest_front, share(@reach)) }
 
 // The width of each tube, from the vocal folds to the lips.
@@ -37,7 +40,7 @@ pub fn tube_middle(tube: Int) -> F64 { (F64(tube) + 0.5) * tube_length }
 
 pub fn Mouth.width_at(self, along: F64) -> F64 {
   over_tongue = mix(bare_width(along), groove, @tongue_height(along))
-  mix(over_tongue, widest_lips * share(@lips), lip_share(along))
+  mix(over_tongue, @lip_gap(), lip_share(along))
 }
 
 // How much of the way to the roof the tongue comes. Even a lowered tongue takes up some room.

@@ -34,6 +34,13 @@ pub fn gain(widths: [F64], hertz: F64) -> F64 {
   1.0 / at_folds.flow.magnitude()
 }
 
+// How hard the air presses in each tube, from the vocal folds to the lips, as a share of the most.
+pub fn standing_wave(widths: [F64], hertz: F64) -> List<F64> {
+  pressures = air_from_lips(widths, hertz).reversed().map(air => air.pressure.magnitude())
+  most = pressures.max() else return List.filled(widths.size, 0.0)
+  pressures.map(pressure => pressure / most)
+}
+
 // The air at the near end of each tube, lips first, when a flow of 1 leaves the lips. It's empty if
 // a tube is shut, since then no flow can leave.
 fn air_from_lips(widths: [F64], hertz: F64) -> List<Air> {

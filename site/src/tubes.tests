@@ -28,3 +28,8 @@ test "a steady breath passes through unchanged" {
 }
 
 test "nothing passes a shut tube" { expect gain([10.0, 0.0, 10.0], each(100.0, 1000.0)) == 0.0 }
+
+test "at a pipe's lowest resonance, the pressure falls from the shut end to the open one" {
+  wave = standing_wave(List.filled(44, 10.0), 486.0)
+  expect wave[0] > 0.99 and wave[22].is_near(0.72, 0.1) and wave[43] < 0.1
+}

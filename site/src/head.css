@@ -1,0 +1,29 @@
+svg {
+  display: block;
+  width: 100%;
+  cursor: grab;
+  touch-action: none;
+  user-select: none;
+
+  /* The head fades out where the picture cuts it off. */
+  mask-image:
+    linear-gradient(to right, transparent, black 16%),
+    linear-gradient(transparent, black 7%, black 98%, transparent);
+  mask-composite: intersect;
+}
+
+path { stroke-linecap: round; stroke-linejoin: round; }
+text { fill: var(--muted-foreground); font: italic 4.6px var(--font-heading); }
+
+.skin { fill: url(#skin); stroke: #a87443; stroke-width: 0.5; }
+.hollow { fill: #1c110a; opacity: 0.55; }
+.eye { fill: none; stroke: #c99a63; stroke-width: 0.7; }
+.bone { fill: #e8d2ac; opacity: 0.12; }
+.tooth { fill: #eee2c8; }
+.lip, .folds { fill: #bd5a49; stroke: #e58e76; stroke-width: 0.4; }
+.tongue { fill: url(#muscle); stroke: #e58e76; stroke-width: 0.4; }
+.fibers { fill: none; stroke: #ffc7ad; stroke-width: 0.35; opacity: 0.25; }
+.tube { fill: var(--gold); fill-opacity: 0.2; }
+
+.handle circle { fill: #fff4dc; stroke: #0004; stroke-width: 0.6; }
+.handle path { fill: none; stroke: #5c241c; stroke-width: 0.7; }
