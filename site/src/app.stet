@@ -1,5 +1,7 @@
+import ./controls
 import ./head { Head }
-import ./mouth { Mouth }
+import ./readout { Readout }
+import ./singer
 
 view Page() {
   <main class="dark">
@@ -10,7 +12,11 @@ view Page() {
       </hgroup>
     </header>
     <div class="stage">
-      <Head shape={Mouth { reach: 570, lift: 1000, lips: 400 }}/>
+      <Head shape={singer.shape}/>
+      <div class="stack">
+        <Readout/>
+        <controls.MouthSliders/>
+      </div>
     </div>
   </main>
 }

@@ -12,6 +12,8 @@ svg {
   mask-composite: intersect;
 }
 
+svg.held { cursor: grabbing; }
+
 path { stroke-linecap: round; stroke-linejoin: round; }
 text { fill: var(--muted-foreground); font: italic 4.6px var(--font-heading); }
 

@@ -1,12 +1,17 @@
 // The picture of the singer's head, cut open from the side.
-import ./anatomy { Part }
+import ./anatomy { Part, Point }
 import ./mouth { Mouth }
 import ./outlines
+import ./singer
 
 const left = -4.0
 const top = -48.0
 const width = 184.0
 const height = 176.0
+
+fn point_of(event: PointerEvent) -> Point {
+  Point { x: left, y: top } + Point { x: event.x, y: event.y } * (width / event.width)
+}
 
 pub view Head(shape: Mouth) {
   <svg
@@ -14,6 +19,11 @@ pub view Head(shape: Mouth) {
     viewBox="{left} {top} {width} {height}"
     role="img"
     aria-label="A mouth from the side, with a tongue and lips to drag"
+    class.held={singer.lead is :hand(_)}
+    on.pointerdown={if event.button == 0 { singer.grab(event.id, point_of(event)) }}
+    on.pointermove={singer.drag(event.id, point_of(event))}
+    on.pointerup={singer.let_go(event.id)}
+    on.pointercancel={singer.let_go(event.id)}
   >
     <Flesh shape={shape}/>
     for i in 0..mouth.tube_count { <polygon class="tube" points={outlines.tube(shape, i)}/> }

@@ -1,0 +1,51 @@
+import test_tabs { css, open_tab }
+import ./helpers { multiple_shown, pull, sliders }
+
+with test_tabs
+
+test "the mouth is drawn as 44 tubes, of which the last is as wide as the lips" {
+  tab = open_tab("/")
+  tab.type("Lips open", "500")
+  expect tab.count(css(".tube")) == 44
+  expect tab.attribute(css("polygon:last-of-type"), "points") == "133.9,20 137,20 137,28 133.9,28"
+}
+
+test "dragging the tongue along the roof changes the whistle, and not the drone" {
+  tab = open_tab("/")
+  pull(tab, (84.0, 22.0), (90.5, 15.0))
+  expect multiple_shown(tab) == "×10"
+  tab.point_at(css("#head"), 80.0, 15.0)
+  expect multiple_shown(tab) == "×7"
+  tab.point_at(css("#head"), 80.0, 50.0)
+  expect multiple_shown(tab) == "None"
+  expect tab.texts(css("#drone dd")) == ["C3", "130.81 Hz"]
+}
+
+test "dragging the lower lip up closes the mouth" {
+  tab = open_tab("/")
+  pull(tab, (132.0, 34.0), (132.0, 20.0))
+  expect sliders(tab) == ["570", "1000", "0"]
+  expect multiple_shown(tab) == "Muffled"
+}
+
+test "a press moves nothing by itself, and nor does a pointer that has let go" {
+  tab = open_tab("/")
+  pull(tab, (60.0, 70.0), (60.0, 70.0))
+  expect sliders(tab) == ["570", "1000", "400"]
+  tab.pointer_up()
+  tab.point_at(css("#head"), 100.0, 40.0)
+  expect sliders(tab) == ["570", "1000", "400"]
+}
+
+test "a second finger takes over from the first, until the touch is interrupted" {
+  tab = open_tab("/")
+  tab.finger_down(css("#head"), 84.0, 22.0)
+  tab.finger_down(css("#head"), 132.0, 34.0, finger: 2)
+  tab.finger_move(css("#head"), 84.0, 60.0)
+  tab.finger_up()
+  tab.finger_move(css("#head"), 132.0, 60.0, finger: 2)
+  expect sliders(tab) == ["570", "1000", "1000"]
+  expect tab.count(css("#head.held")) == 1
+  tab.cancel_touch()
+  expect tab.count(css("#head.held")) == 0
+}

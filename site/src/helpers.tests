@@ -1,0 +1,18 @@
+// Steps and questions that the page's tests share.
+import test_tabs { BrowserTab, css }
+
+pub fn whistle_shown(tab: BrowserTab) -> Text { tab.texts(css("#whistle .note"))[0] }
+
+// The multiple that's named, such as "×8", or else "None" or "Muffled".
+pub fn multiple_shown(tab: BrowserTab) -> Text { whistle_shown(tab).cut(' ').0 }
+
+pub fn sliders(tab: BrowserTab) -> List<Text> {
+  [tab.value("Tongue forward"), tab.value("Tongue up"), tab.value("Lips open")]
+}
+
+// Presses on the head and moves the pointer, in millimeters. It doesn't let go.
+pub fn pull(tab: BrowserTab, from: (F64, F64), to: (F64, F64)) {
+  tab.point_at(css("#head"), from.0, from.1)
+  tab.pointer_down()
+  tab.point_at(css("#head"), to.0, to.1)
+}

@@ -1,0 +1,26 @@
+import test_tabs { css, open_tab }
+import ./helpers { whistle_shown }
+
+with test_tabs
+
+test "the whistle is given as a multiple, a note and a frequency" {
+  tab = open_tab("/")
+  expect tab.texts(css("#whistle dd")) == ["×8 = C6", "1046.48 Hz, and 15 dB above its neighbors"]
+  tab.type("Tongue forward", "455")
+  expect whistle_shown(tab) == "×7 = B♭5 31 cents flat"
+  tab.type("Tongue forward", "885")
+  expect whistle_shown(tab) == "×13 = G♯6 40 cents sharp"
+}
+
+test "a mouth that doesn't whistle is told what to change" {
+  (slider, amount, hint) = each(
+    ("Tongue forward", "615", "Nearly. Slide the tongue a hair either way."),
+    ("Tongue forward", "1000", "Draw the tongue back a little."),
+    ("Tongue up", "200", "Press the tongue up to the roof of the mouth."),
+    ("Lips open", "30", "Open the lips a little."),
+    ("Lips open", "920", "Bring the lips closer together."),
+  )
+  tab = open_tab("/")
+  tab.type(slider, amount)
+  expect tab.texts(css("#whistle dd")) == ["None yet", hint]
+}
