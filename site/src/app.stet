@@ -2,15 +2,22 @@ import ./controls
 import ./head { Head }
 import ./readout { Readout }
 import ./singer
+import ./speaker
 
 view Page() {
-  <main class="dark">
+  <main class="dark" class.singing={singer.is_singing} on.pointerup={speaker.wake()}>
     <header>
       <hgroup>
         <h1>"One Throat, " <em>"Two Notes"</em></h1>
         <p>"Hold a low drone, and slide the tongue until one overtone gleams."</p>
       </hgroup>
+      <controls.VoiceControls/>
     </header>
+    if speaker.has_failed {
+      <p class="alert warning" role="alert">
+        "The sound couldn't start. It needs a browser with Web Audio, and an https address."
+      </p>
+    }
     <div class="stage">
       <Head shape={singer.shape}/>
       <div class="stack">

@@ -1,5 +1,39 @@
+import icons { Icon }
 import ./mouth { Amount, Mouth }
+import ./pitch { Drone }
 import ./singer
+import ./speaker
+
+pub view VoiceControls() {
+  <div class="row voice">
+    <button
+      class="primary hold"
+      aria-pressed={singer.is_holding_drone}
+      on.click={singer.toggle_drone()}
+    >
+      <Icon name={icons.audio_waveform}/>
+      "Hold the drone"
+    </button>
+    <div class="segmented" role="group" aria-label="The drone's note">
+      for drone in Drone.all {
+        <button aria-pressed={drone == singer.drone} on.click={singer.set_drone(drone)}>
+          {drone.label}
+        </button>
+      }
+    </div>
+    <label class="volume">
+      <Icon name={icons.volume_2}/>
+      <input
+        type="range"
+        aria-label="Volume"
+        min="0"
+        max="100"
+        value={speaker.volume}
+        on.input={speaker.set_volume(value)}
+      />
+    </label>
+  </div>
+}
 
 // These make the same moves as dragging does, more finely, and from a keyboard too.
 pub view MouthSliders() {

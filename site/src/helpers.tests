@@ -16,3 +16,5 @@ pub fn pull(tab: BrowserTab, from: (F64, F64), to: (F64, F64)) {
   tab.pointer_down()
   tab.point_at(css("#head"), to.0, to.1)
 }
+
+pub fn is_sounding(tab: BrowserTab) -> Bool { tab.count(css("main.singing")) == 1 }

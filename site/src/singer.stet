@@ -1,4 +1,4 @@
-// The singer's state: the shape of the mouth, and what's moving it.
+// The singer's state: the shape of the mouth, what's moving it, and whether the voice is on.
 import ./anatomy { Part, Point }
 import ./mouth { Mouth }
 import ./pitch { Drone }
@@ -13,12 +13,47 @@ pub type Lead = nobody | hand(Grip)
 pub var shape = Mouth { reach: 570, lift: 1000, lips: 400 }
 pub var lead = Lead.nobody
 pub var drone = Drone.c3
+pub var is_holding_drone = false
 
 pub live sound = Spectrum.of_mouth(@shape, @drone)
 pub live whistle = @sound.whistle()
+pub live is_singing = @is_holding_drone or @lead != :nobody or linger.running
+
+// The voice carries on for a moment after it's let go, which joins one note to the next.
+action linger() {
+  restart if running
+
+  await sleep(700ms)
+}
+
+pub fn rest() {
+  @lead = :nobody
+  linger()
+}
+
+pub fn hush() {
+  @lead = :nobody
+  @is_holding_drone = false
+  linger.stop()
+}
+
+// Nobody wants to hunt through their tabs for the one that's droning.
+task hush_when_hidden {
+  loop {
+    await Window.wait_for(["visibilitychange"])
+    if not Window.is_visible() { hush() }
+  }
+}
+
+pub fn toggle_drone() { @is_holding_drone = not @is_holding_drone }
+
+pub fn set_drone(to: Drone) {
+  @drone = to
+  linger()
+}
 
 pub fn set_shape(to: Mouth) {
-  @lead = :nobody
+  rest()
   @shape = to
 }
 
@@ -34,7 +69,7 @@ pub fn drag(pointer: Int, to: Point) {
 
 pub fn let_go(pointer: Int) {
   if grip_of(pointer) is none { return }
-  @lead = :nobody
+  rest()
 }
 
 fn grip_of(pointer: Int) -> Grip? {
