@@ -1,0 +1,76 @@
+#!/usr/bin/env node
+// Page tests can't hear. This plays the built page in Chromium, taps what reaches the speakers,
+// echo and all, and holds that sound to the rules.
+import { setTimeout as sleep } from "node:timers/promises";
+import { withPage } from "./support/chromium.mjs";
+
+// This runs in the page. It gives that a `peak(low, high)`, the loudest tone in a range of hertz.
+function tapSpeakers() {
+  const connect = AudioNode.prototype.connect;
+  let ear;
+  AudioNode.prototype.connect = function (to, ...rest) {
+    if (to instanceof AudioDestinationNode) {
+      ear ??= new AnalyserNode(this.context, { fftSize: 32768, smoothingTimeConstant: 0 });
+      connect.call(this, ear);
+    }
+    return connect.call(this, to, ...rest);
+  };
+
+  window.peak = (low, high) => {
+    let best = { hertz: 0, decibels: -200 };
+    if (!ear) return best;
+    const bins = new Float32Array(ear.frequencyBinCount);
+    ear.getFloatFrequencyData(bins);
+    bins.forEach((decibels, bin) => {
+      const hertz = (bin * ear.context.sampleRate) / ear.fftSize;
+      if (low <= hertz && hertz <= high && decibels > best.decibels) best = { hertz, decibels };
+    });
+    return best;
+  };
+}
+
+async function eventually(what, isTrue) {
+  for (let tries = 0; tries < 80; tries++) {
+    if (await isTrue()) return console.log(`ok: ${what}`);
+    await sleep(250);
+  }
+  throw new Error(`This never became true: ${what}`);
+}
+
+await withPage(process.env.SITE, tapSpeakers, async page => {
+  const run = async expression =>
+    (await page("Runtime.evaluate", { expression, returnByValue: true, userGesture: true })).result.value;
+  const peak = (low, high) => run(`peak(${low}, ${high})`);
+  const labeled = (tag, text) =>
+    `[...document.querySelectorAll("${tag}")].find(it => it.textContent.trim() == "${text}")`;
+  const click = text => run(`${labeled("button", text)}.click()`);
+  const slide = (text, value) => run(`{
+    const slider = ${labeled("label", text)}.control;
+    slider.value = ${value};
+    slider.dispatchEvent(new Event("input", { bubbles: true }));
+  }`);
+
+  async function hears(drone, overtone) {
+    const harmonic = n => peak((n - 0.5) * drone, (n + 0.5) * drone);
+    const [low, below, above] = await Promise.all([1, overtone - 1, overtone + 1].map(harmonic));
+    const whistle = await peak(3.5 * drone, 20_000);
+    return Math.abs(low.hertz - drone) < 1.5
+      && Math.abs(whistle.hertz - overtone * drone) < 1.5
+      && whistle.decibels > Math.max(below.decibels + 8, above.decibels + 8, -45);
+  }
+
+  await eventually("the page appears", () => run(`!!document.querySelector("#head")`));
+  await click("Hold the drone");
+  await eventually("C3 sounds with its 8th overtone", () => hears(130.81, 8));
+  await slide("Tongue forward", 730);
+  await eventually("the tongue picks the 10th, over the same drone", () => hears(130.81, 10));
+
+  await slide("Lips open", 0);
+  await eventually("closed lips leave only a hum, at the same pitch", async () => {
+    const [hum, rest] = [await peak(20, 20_000), await peak(600, 20_000)];
+    return Math.abs(hum.hertz - 130.81) < 1.5 && hum.decibels > -60 && rest.decibels < -80;
+  });
+
+  await click("Hold the drone");
+  await eventually("letting go brings silence", async () => (await peak(20, 20_000)).decibels < -120);
+});
