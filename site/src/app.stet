@@ -3,6 +3,7 @@ import ./head { Head }
 import ./readout { Readout }
 import ./singer
 import ./speaker
+import ./stone { Stone }
 
 view Page() {
   <main class="dark" class.singing={singer.is_singing} on.pointerup={speaker.wake()}>
@@ -19,9 +20,10 @@ view Page() {
       </p>
     }
     <div class="stage">
-      <Head shape={singer.shape}/>
+      <Head/>
       <div class="stack">
         <Readout/>
+        <Stone/>
         <controls.MouthSliders/>
       </div>
     </div>

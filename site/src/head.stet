@@ -2,6 +2,7 @@
 import ./anatomy { Part, Point }
 import ./mouth { Mouth }
 import ./outlines
+import ./sheen
 import ./singer
 
 const left = -4.0
@@ -13,7 +14,9 @@ fn point_of(event: PointerEvent) -> Point {
   Point { x: left, y: top } + Point { x: event.x, y: event.y } * (width / event.width)
 }
 
-pub view Head(shape: Mouth) {
+pub view Head() {
+  live glow = sheen.along_tubes(singer.shape, singer.sound)
+
   <svg
     id="head"
     viewBox="{left} {top} {width} {height}"
@@ -25,14 +28,24 @@ pub view Head(shape: Mouth) {
     on.pointerup={singer.let_go(event.id)}
     on.pointercancel={singer.let_go(event.id)}
   >
-    <Flesh shape={shape}/>
-    for i in 0..mouth.tube_count { <polygon class="tube" points={outlines.tube(shape, i)}/> }
-    <path class="tongue" d={outlines.tongue(shape)}/>
-    <path class="fibers" d={outlines.tongue_fibers(shape)}/>
-    <Lips gap={shape.lip_gap()}/>
+    <Flesh shape={singer.shape}/>
+    for i, brightness in @glow key i {
+      <polygon
+        class="tube"
+        points={outlines.tube(singer.shape, i)}
+        fill-opacity={0.12 + 0.88 * brightness}
+      />
+    }
+    <path class="tongue" d={outlines.tongue(singer.shape)}/>
+    <path class="fibers" d={outlines.tongue_fibers(singer.shape)}/>
+    <Lips gap={singer.shape.lip_gap()}/>
     <path class="folds" d="M 34,118 L 39.6,121 L 34,125 Z M 46,118 L 40.4,121 L 46,125 Z"/>
+    if singer.is_singing and not singer.shape.is_closed() { <Ripples/> }
+    <text x="135" y="88">"Drag the tongue"</text>
+    <text x="135" y="94">"and the lips"</text>
+    <path class="leader" d="M 48,121 H 74"/>
     <text x="76" y="122.5">"vocal folds"</text>
-    for part in Part.all { <Handle shape={shape} part={part}/> }
+    for part in Part.all { <Handle shape={singer.shape} part={part}/> }
   </svg>
 }
 
@@ -91,5 +104,11 @@ view Handle(shape: Mouth, part: Part) {
     <circle r="4.6"/>
     <path d="M -1,-2 l 1,-1 l 1,1 M -1,2 l 1,1 l 1,-1"/>
     if part == :tongue { <path d="M -2,-1 l -1,1 l 1,1 M 2,-1 l 1,1 l -1,1"/> }
+  </g>
+}
+
+view Ripples() {
+  <g class="ripples" class.bright={singer.whistle is not none} transform="translate(138 24)">
+    for _ in 0..4 { <path d="M 34,-19 A 39,39 0 0 1 34,19"/> }
   </g>
 }

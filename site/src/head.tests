@@ -1,5 +1,5 @@
 import test_tabs { css, open_tab }
-import ./helpers { multiple_shown, pull, sliders }
+import ./helpers { multiple_shown, number_in, pull, sliders }
 
 with test_tabs
 
@@ -48,4 +48,19 @@ test "a second finger takes over from the first, until the touch is interrupted"
   expect tab.count(css("#head.held")) == 1
   tab.cancel_touch()
   expect tab.count(css("#head.held")) == 0
+}
+
+test "the chamber in front of the tongue glows, and the throat doesn't" {
+  tab = open_tab("/")
+  expect number_in(tab, "polygon:nth-of-type(35)", "fill-opacity") > 0.9
+  expect number_in(tab, "polygon:nth-of-type(15)", "fill-opacity") < 0.4
+}
+
+test "ripples leave the lips only while they're open and the voice is on" {
+  tab = open_tab("/")
+  expect tab.count(css(".ripples")) == 0
+  tab.click("Hold the drone")
+  expect tab.count(css(".ripples")) == 1
+  tab.type("Lips open", "0")
+  expect tab.count(css(".ripples")) == 0
 }

@@ -18,3 +18,8 @@ pub fn pull(tab: BrowserTab, from: (F64, F64), to: (F64, F64)) {
 }
 
 pub fn is_sounding(tab: BrowserTab) -> Bool { tab.count(css("main.singing")) == 1 }
+
+pub fn number_in(tab: BrowserTab, selector: Str, attribute: Str) -> F64 {
+  text = tab.attribute(css(selector), attribute) else panic("the attribute is missing")
+  text.to_float() else panic("the attribute isn't a number")
+}

@@ -17,6 +17,12 @@ pub const lowest_overtone = 4
 pub const highest_overtone = 19
 pub type Overtone = Int where lowest_overtone <= it <= highest_overtone
 
+pub fn overtones() -> List<Overtone> {
+  var all = List<Overtone>()
+  for overtone in lowest_overtone..=highest_overtone { all.push(overtone) }
+  all
+}
+
 pub fn Drone.times(self, overtone: Overtone) -> Centihertz { @centihertz * overtone }
 
 pub fn hertz(frequency: Centihertz) -> F64 { F64(frequency) / 100.0 }

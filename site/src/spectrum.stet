@@ -32,7 +32,7 @@ pub fn Spectrum.of_mouth(mouth: Mouth, drone: Drone) -> Spectrum {
   widths = mouth.tube_widths()
   var levels: [Level; harmonic_count] = [silence; harmonic_count]
   for i in 0..harmonic_count {
-    by_air = if mouth.is_closed() { silence } else { through_lips(widths, drone, i + 1) }
+    by_air = if mouth.is_closed() { silence } else { through_lips(widths, drone, F64(i + 1)) }
     levels[i] = max(by_air, through_cheeks(i + 1))
   }
 
@@ -42,9 +42,9 @@ pub fn Spectrum.of_mouth(mouth: Mouth, drone: Drone) -> Spectrum {
 // The pressed voice of an overtone singer is bright, and loses little with each octave.
 const decibels_lost_by_octave = 1.8
 
-fn through_lips(widths: [F64], drone: Drone, harmonic: Harmonic) -> Level {
-  gain = tubes.gain(widths, pitch.hertz(drone.centihertz) * F64(harmonic))
-  decibels = 20.0 * gain.log10() - decibels_lost_by_octave * F64(harmonic).log2()
+pub fn through_lips(widths: [F64], drone: Drone, multiple: F64) -> Level {
+  gain = tubes.gain(widths, pitch.hertz(drone.centihertz) * multiple)
+  decibels = 20.0 * gain.log10() - decibels_lost_by_octave * multiple.log2()
   (decibels * F64(decibel)).round().to_int_clamped(silence, loudest)
 }
 

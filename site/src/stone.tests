@@ -1,0 +1,46 @@
+import test_tabs { BrowserTab, css, open_tab }
+import ./helpers { number_in }
+
+with test_tabs
+
+fn needle(tab: BrowserTab, harmonic: Int) -> F64 {
+  number_in(tab, "line.needle:nth-of-type({harmonic})", "y2")
+}
+
+// Where the sheen's lightest color is, in the stone's own units.
+fn brightest_x(tab: BrowserTab) -> F64 {
+  stops = List.filled_by(tab.count(css("#sheen stop")), i => "#sheen stop:nth-child({i + 1})")
+  best = stops.max_by(stop => lightness(tab, stop)) else panic("the sheen has no colors")
+  number_in(tab, best, "offset") * 714.0
+}
+
+fn lightness(tab: BrowserTab, stop: Str) -> Int {
+  color = tab.attribute(css(stop), "stop-color") else ""
+  (color.replace("%)", "").cut_last(' ').1 else "").to_int() else panic("that isn't a color")
+}
+
+test "the band and the lit needle lie on the whistled overtone" {
+  (reach, overtone, x) = each(("310", 6, 204), ("730", 10, 340))
+  tab = open_tab("/")
+  tab.type("Tongue forward", reach)
+  expect brightest_x(tab).is_near(F64(x), 0.01)
+  expect tab.attribute(css(".needle.named"), "transform") == "translate({x} 110)"
+  expect tab.texts(css(".numbers .named")) == ["{overtone}"]
+
+  // 8 dB is 12.8 units.
+  expect needle(tab, overtone) >= max(needle(tab, overtone - 1), needle(tab, overtone + 1)) + 12.8
+}
+
+test "between two overtones, the band is there but nothing is lit" {
+  tab = open_tab("/")
+  tab.type("Tongue forward", "615")
+  expect brightest_x(tab).is_near(8.5 * 34.0, 0.01)
+  expect tab.count(css(".stone .named")) == 0
+}
+
+test "a closed mouth leaves four needles, at -12, -22, -32 and -42 dB" {
+  tab = open_tab("/")
+  tab.type("Lips open", "0")
+  needles = List.filled_by(20, i => needle(tab, i + 1))
+  expect needles[..4] == [60.8, 44.8, 28.8, 12.8] and needles[4..].all(reach => reach == 0.0)
+}
