@@ -1,4 +1,4 @@
-import test_tabs { css, open_tab }
+import test_tabs { css, open_tab, wait }
 import ./helpers { multiple_shown, number_in, pull, sliders }
 
 with test_tabs
@@ -63,4 +63,14 @@ test "ripples leave the lips only while they're open and the voice is on" {
   expect tab.count(css(".ripples")) == 1
   tab.type("Lips open", "0")
   expect tab.count(css(".ripples")) == 0
+}
+
+test "a tongue that's let go between overtones settles on the nearer" {
+  tab = open_tab("/")
+  pull(tab, (84.0, 22.0), (86.2, 15.0))
+  wait(1s)
+  expect multiple_shown(tab) == "None"
+  tab.pointer_up()
+  wait(300ms)
+  expect multiple_shown(tab) == "×9"
 }

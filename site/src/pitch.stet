@@ -4,7 +4,6 @@
 pub type Centihertz = Int where 1 <= it <= 1_000_000
 
 pub table Drone | label: Str | centihertz: Centihertz {
-  g2            | "G2"       | 9800
   a2            | "A2"       | 11000
   b2            | "B2"       | 12347
   c3            | "C3"       | 13081

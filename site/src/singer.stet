@@ -1,7 +1,9 @@
 // The singer's state: the shape of the mouth, what's moving it, and whether the voice is on.
 import ./anatomy { Part, Point }
+import ./ear
+import ./glide { Glide }
 import ./mouth { Mouth }
-import ./pitch { Drone }
+import ./pitch { Drone, Overtone }
 import ./spectrum { Spectrum }
 
 // `offset` goes from the pointer to the part's handle, so that nothing jumps when it's taken.
@@ -54,10 +56,29 @@ pub fn set_drone(to: Drone) {
 
 pub fn set_shape(to: Mouth) {
   rest()
+  glide_to.stop()
   @shape = to
 }
 
+action glide_to(to: Mouth) {
+  restart if running
+
+  move = Glide { from: @shape, to }
+  start = Clock.monotonic()
+  while @shape != to {
+    _ = await Window.next_frame()
+    @shape = move.after(Clock.monotonic() - start)
+  }
+}
+
+// Shows how an overtone is sung.
+pub fn demonstrate(overtone: Overtone) {
+  glide_to(ear.mouth_for(overtone, @drone) else return)
+  rest()
+}
+
 pub fn grab(pointer: Int, at: Point) {
+  glide_to.stop()
   part = anatomy.part_at(at)
   @lead = :hand(Grip { pointer, part, offset: anatomy.handle(@shape, part) - at })
 }
@@ -68,7 +89,8 @@ pub fn drag(pointer: Int, to: Point) {
 }
 
 pub fn let_go(pointer: Int) {
-  if grip_of(pointer) is none { return }
+  grip = grip_of(pointer) else return
+  if grip.part == :tongue { glide_to(ear.settle(@shape, @drone)) }
   rest()
 }
 

@@ -1,4 +1,4 @@
-.stone { position: relative; }
+.stone { position: relative; padding-bottom: 1.9rem; }
 
 svg {
   display: block;
@@ -21,7 +21,25 @@ svg {
 .needle.drone { stroke: #f0937a; stroke-width: 6; opacity: 1; }
 .needle.named { stroke: white; stroke-width: 6; opacity: 1; filter: drop-shadow(0 0 1px #5c2c00) drop-shadow(0 0 9px white); }
 
-/* The stone is 21 spacings wide, so 20 columns leave half of one at each end. */
-.numbers { display: grid; grid-template-columns: repeat(20, minmax(0, 1fr)); margin: 0.5rem calc(100% / 42) 0; }
-.numbers > * { color: var(--muted-foreground); font-size: clamp(0.62rem, 1.8vw, 0.9rem); text-align: center; }
-.numbers > .named { color: var(--gleam); font-weight: 700; }
+/* Each number's column covers its needle. The stone is 21 spacings wide, so half of one is left at each end. */
+.numbers {
+  position: absolute;
+  inset: 0 calc(100% / 42);
+  display: grid;
+  grid-template-columns: repeat(20, minmax(0, 1fr));
+}
+
+.numbers > * {
+  display: flex;
+  align-items: end;
+  justify-content: center;
+  min-width: 0;
+  height: 100%;
+  color: #8a7c6c;
+  font-size: clamp(0.62rem, 1.8vw, 0.9rem);
+  line-height: 1.4rem;
+}
+
+.numbers > button { color: #dcae62; border-radius: 6px; cursor: pointer; }
+.numbers > button:hover { background: linear-gradient(transparent, #ffe2a822); }
+.numbers > .named { color: white; font-weight: 700; }

@@ -1,5 +1,7 @@
 // A tiger's eye, inlaid with a needle for each harmonic. The louder that is, the longer its needle.
 import random
+import ./ear
+import ./pitch { Overtone }
 import ./sheen { harmonics_shown }
 import ./singer
 import ./spectrum { Level, decibel }
@@ -45,11 +47,24 @@ pub view Stone() {
       }
     </svg>
     <div class="numbers">
-      for harmonic in 1..=harmonics_shown {
-        <span class.named={singer.whistle?.overtone == harmonic}>"{harmonic}"</span>
-      }
+      for harmonic in 1..=harmonics_shown { <Number harmonic={harmonic}/> }
     </div>
   </div>
+}
+
+view Number(harmonic: Int) {
+  if Overtone.of(harmonic) is some(overtone) and ear.mouth_for(overtone, singer.drone) is not none {
+    <button
+      class="plain"
+      class.named={singer.whistle?.overtone == overtone}
+      aria-label="Sing overtone {overtone}"
+      on.click={singer.demonstrate(overtone)}
+    >
+      "{overtone}"
+    </button>
+  } else {
+    <span>"{harmonic}"</span>
+  }
 }
 
 view Sheen() {

@@ -1,5 +1,5 @@
-import test_tabs { BrowserTab, css, open_tab }
-import ./helpers { number_in }
+import test_tabs { BrowserTab, css, open_tab, wait }
+import ./helpers { multiple_shown, number_in }
 
 with test_tabs
 
@@ -43,4 +43,22 @@ test "a closed mouth leaves four needles, at -12, -22, -32 and -42 dB" {
   tab.type("Lips open", "0")
   needles = List.filled_by(20, i => needle(tab, i + 1))
   expect needles[..4] == [60.8, 44.8, 28.8, 12.8] and needles[4..].all(reach => reach == 0.0)
+}
+
+test "pressing an overtone glides the tongue to it" {
+  tab = open_tab("/")
+  tab.click("Sing overtone 12")
+  wait(80ms)
+  expect 600 < (tab.value("Tongue forward").to_int() else 0) < 800
+  wait(300ms)
+  expect multiple_shown(tab) == "×12"
+}
+
+test "a slider interrupts a glide" {
+  tab = open_tab("/")
+  tab.click("Sing overtone 12")
+  wait(50ms)
+  tab.type("Tongue forward", "310")
+  wait(300ms)
+  expect multiple_shown(tab) == "×6"
 }

@@ -43,7 +43,7 @@ test "with any mouth, the wave repeats at the drone's pitch, and has the drone i
 }
 
 test "the overtone that's named is heard 8 dB above its neighbors" {
-  drone = each(Drone.g2, Drone.c3, Drone.d3)
+  drone = each(Drone.a2, Drone.c3, Drone.d3)
   var named = 0
   for reach in 0..=1000 by 50 {
     shape = Mouth { ..whistling, reach }

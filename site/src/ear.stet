@@ -1,0 +1,54 @@
+// What a singer learns by ear: which mouth brings out which overtone.
+import ./mouth { Amount, Mouth }
+import ./pitch { Drone, Overtone }
+import ./spectrum { Spectrum }
+
+// Every overtone is learned with the lips this far open, so that a tune is all in the tongue.
+const pursed = 400
+const reach_step = 5
+
+// When the tongue is let go, it may shift this far to land on an overtone. That's 3 mm.
+const settling_reach = 75
+
+data Attempt { shape: Mouth, overtone: Overtone, margin: Int }
+
+// The search runs once, while the page is built.
+const learned: List<List<Attempt>> = Drone.all.map(practice)
+
+fn practice(drone: Drone) -> List<Attempt> {
+  heard = slide_tongue(Mouth { reach: 0, lift: mouth.full, lips: pursed }, drone, mouth.full)
+  pitch.overtones().filter_map(overtone => clearest(heard, overtone))
+}
+
+// Tries the tongue up to `distance` each way from where it is, and keeps the mouths that whistle.
+fn slide_tongue(from: Mouth, drone: Drone, distance: Amount) -> List<Attempt> {
+  var heard = List<Attempt>()
+  for shift in -distance..=distance by reach_step {
+    shape = Mouth { ..from, reach: Amount.of(from.reach + shift) else continue }
+    sound = Spectrum.of_mouth(shape, drone)
+    whistle = sound.whistle() else continue
+    heard.push(Attempt {
+      shape,
+      overtone: whistle.overtone,
+      margin: sound.margin(whistle.overtone),
+    })
+  }
+
+  heard
+}
+
+fn clearest(heard: [Attempt], overtone: Overtone) -> Attempt? {
+  heard.filter(it => it.overtone == overtone).max_by(it => it.margin)
+}
+
+// This is none if the overtone is out of reach over that drone.
+pub fn mouth_for(overtone: Overtone, drone: Drone) -> Mouth? {
+  learned[Int(drone)].first_where(known => known.overtone == overtone)?.shape
+}
+
+// The clearest mouth for the overtone that's nearest to this one, or this one if none is near.
+pub fn settle(shape: Mouth, drone: Drone) -> Mouth {
+  heard = slide_tongue(shape, drone, settling_reach)
+  nearest = heard.min_by(it => (it.shape.reach - shape.reach).abs()) else return shape
+  (clearest(heard, nearest.overtone) else nearest).shape
+}

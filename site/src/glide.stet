@@ -1,0 +1,49 @@
+// A mouth can't jump. It passes through every shape on its way, and brushes the overtones between.
+import ./curves { ease }
+import ./mouth { Amount, Mouth, full, nearest_amount }
+
+pub data Glide { from: Mouth, to: Mouth }
+
+// A step to the next overtone takes about a tenth of a second, and a leap takes longer.
+fn Glide.milliseconds(self) -> Int {
+  tongue = max((@to.reach - @from.reach).abs(), (@to.lift - @from.lift).abs())
+  80 + max(tongue, (@to.lips - @from.lips).abs()) / 5
+}
+
+pub fn Glide.after(self, time: Duration) -> Mouth {
+  @part_way(nearest_amount(ease(F64(time.ms()) / F64(@milliseconds()))))
+}
+
+spec fn is_between(x: Int, a: Int, b: Int) -> Bool { min(a, b) <= x <= max(a, b) }
+
+fn Glide.part_way(self, progress: Amount) -> Mouth {
+  claim if progress == 0 { result == @from }
+  claim if progress == full { result == @to }
+  claim is_between(result.reach, @from.reach, @to.reach)
+    and is_between(result.lift, @from.lift, @to.lift)
+    and is_between(result.lips, @from.lips, @to.lips)
+
+  // The voice is never cut off between two notes.
+  claim if @from.lips > 0 and @to.lips > 0 { result.lips > 0 }
+
+  Mouth {
+    reach: blend(@from.reach, @to.reach, progress),
+    lift: blend(@from.lift, @to.lift, progress),
+    lips: blend(@from.lips, @to.lips, progress),
+  }
+}
+
+fn blend(from: Amount, to: Amount, progress: Amount) -> Amount {
+  from + (to - from) * progress / full
+}
+
+test "a glide starts gently, is halfway at half time, and stays once it arrives" {
+  leap = Glide {
+    from: Mouth { reach: 800, lift: 1000, lips: 300 },
+    to: Mouth { reach: 200, lift: 900, lips: 500 },
+  }
+
+  expect leap.after(0ms) == leap.from and leap.after(20ms).reach == 784
+  expect leap.after(100ms) == Mouth { reach: 500, lift: 950, lips: 400 }
+  expect leap.after(200ms) == leap.to and leap.after(1h) == leap.to
+}
