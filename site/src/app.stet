@@ -1,12 +1,21 @@
+import widgets/toasts
 import ./controls
 import ./head { Head }
+import ./key_row { KeyRow }
 import ./readout { Readout }
 import ./singer
 import ./speaker
 import ./stone { Stone }
+import ./typing
 
 view Page() {
-  <main class="dark" class.singing={singer.is_singing} on.pointerup={speaker.wake()}>
+  <main
+    class="dark"
+    class.singing={singer.is_singing}
+    on.pointerup={speaker.wake()}
+    on.keydown={typing.key_down(event)}
+    on.keyup={typing.key_up(event)}
+  >
     <header>
       <hgroup>
         <h1>"One Throat, " <em>"Two Notes"</em></h1>
@@ -27,5 +36,7 @@ view Page() {
         <controls.MouthSliders/>
       </div>
     </div>
+    <KeyRow/>
+    <toasts.ToastList/>
   </main>
 }

@@ -1,5 +1,6 @@
 // The shape of the airway, as a chain of short tubes. Lengths are in millimeters, and `along` is a
 // distance from the vocal folds toward the lips.
+import json { Json }
 import ./curves { ease, mix }
 
 pub const tube_count = 44
@@ -24,6 +25,7 @@ pub type Amount = Int where 0 <= it <= full
 
 // `reach` is how far forward the tongue is, `lift` is how high, and `lips` is how far they're open.
 pub data Mouth { reach: Amount, lift: Amount, lips: Amount }
+Mouth is Json
 
 pub fn Mouth.is_closed(self) -> Bool { @lips == 0 }
 

@@ -2,6 +2,7 @@
 import ./anatomy { Part, Point }
 import ./ear
 import ./glide { Glide }
+import ./keys { Voicing }
 import ./mouth { Mouth }
 import ./pitch { Drone, Overtone }
 import ./spectrum { Spectrum }
@@ -10,7 +11,7 @@ import ./spectrum { Spectrum }
 pub data Grip { pointer: Int, part: Part, offset: Point }
 
 // One thing at a time moves the mouth, and the latest to ask takes it over.
-pub type Lead = nobody | hand(Grip)
+pub type Lead = nobody | hand(Grip) | keys
 
 pub var shape = Mouth { reach: 570, lift: 1000, lips: 400 }
 pub var lead = Lead.nobody
@@ -69,6 +70,13 @@ action glide_to(to: Mouth) {
     _ = await Window.next_frame()
     @shape = move.after(Clock.monotonic() - start)
   }
+}
+
+// Returns false, and changes nothing, if the overtone is out of reach over this drone.
+pub fn sing(voicing: Voicing, leader: Lead) -> Bool {
+  glide_to(voicing.mouth_over(@drone) else return false)
+  @lead = leader
+  true
 }
 
 // Shows how an overtone is sung.

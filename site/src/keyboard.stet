@@ -1,0 +1,67 @@
+// The keyboard's state: what's saved on each key, and which keys are down.
+import storage
+import widgets/toasts
+import ./keys { Key, Keyboard, Voicing }
+import ./singer
+
+live slot = storage.slot("keys", Keyboard.starter())
+pub live saved = @slot.value
+
+// There's one mouth, so the latest of these sounds. Letting go of it returns to the one before.
+var held: List<Key> = []
+
+pub live sounding: Key? = if singer.lead == :keys { @held.last() } else { none }
+
+pub fn press(key: Key) {
+  if not sing(key) { return }
+  @held.retain(other => other != key)
+  @held.push(key)
+}
+
+pub fn release(key: Key) {
+  was_sounding = @sounding == key
+  @held.retain(other => other != key)
+  if not was_sounding { return }
+  if @held.last() is some(earlier) and sing(earlier) { return }
+  singer.rest()
+}
+
+// Returns false if the key has nothing to sing.
+fn sing(key: Key) -> Bool {
+  voicing = @saved.get(key) else return false
+  singer.sing(voicing, :keys)
+}
+
+// A key that's let go in another window is never reported.
+task release_on_blur {
+  loop {
+    await Window.wait_for(["blur"])
+    for key in copy @held { release(key) }
+  }
+}
+
+pub fn save(key: Key) {
+  voicing = Voicing.of_mouth(singer.shape, singer.drone) else {
+    toasts.show("This mouth isn't whistling. Find an overtone, and then save it.")
+    return
+  }
+
+  change(key, voicing, "Saved ×{voicing.overtone} to {key.letter()}.")
+}
+
+pub fn clear(key: Key) {
+  release(key)
+  change(key, none, "Cleared {key.letter()}.")
+}
+
+// A newer change takes this one's Undo away, so that can't wipe out later work.
+action change(key: Key, voicing: Voicing?, notice: Text) {
+  restart if running
+
+  before = @saved.get(key)
+  @slot.change(it => it.set(key, voicing))
+  if await toasts.show_with_button(notice, "Undo", duration: 6s) {
+    // Another tab may have changed the key meanwhile.
+    @slot.change(it => if it.get(key) == voicing { it.set(key, before) })
+  }
+}

@@ -1,0 +1,112 @@
+import test_tabs { BrowserTab, css, open_blank_tab, open_tab, wait }
+import ./helpers { is_sounding, multiple_shown, sliders }
+
+with test_tabs
+
+fn pad(tab: BrowserTab, key: Key) -> Text { tab.texts(css(".pad"))[Int(key)] }
+
+test "each key whistles the overtone that it shows, over every drone" {
+  tab = open_tab("/")
+  tab.set_frame_rate(10)
+  expect tab.texts(css(".pad")).join(", ")
+    == "A ×6 G5, S ×7 B♭5, D ×8 C6, F ×9 D6, G ×10 E6, H ×11 F♯6, J ×12 G6, K Empty, L Empty"
+  tab.click(each("A2", "B2", "C3", "D3"))
+  for i, letter in ["a", "s", "d", "f", "g", "h", "j"] {
+    tab.press(letter)
+    wait(400ms)
+    expect multiple_shown(tab) == "×{6 + i}"
+  }
+}
+
+test "letting go of the newer of two keys returns to the older" {
+  tab = open_tab("/")
+  tab.key_down("a")
+  tab.key_down("j")
+  tab.key_repeat("a")
+  wait(1s)
+  expect multiple_shown(tab) == "×12" and tab.texts(css(".down b")) == ["J"]
+  tab.key_up("j")
+  wait(1s)
+  expect multiple_shown(tab) == "×6" and is_sounding(tab)
+  tab.key_up("a")
+  wait(1s)
+  expect not is_sounding(tab) and tab.count(css(".down")) == 0
+}
+
+test "a pad sounds until the pointer lifts, even somewhere else" {
+  tab = open_tab("/")
+  tab.hover("Play G, overtone 10")
+  tab.pointer_down()
+  tab.point_at(css("h1"), 5.0, 5.0)
+  wait(2s)
+  expect multiple_shown(tab) == "×10" and is_sounding(tab)
+  tab.pointer_up()
+  wait(1s)
+  expect not is_sounding(tab)
+}
+
+test "Enter plays a pad, Escape hushes it, and the browser's shortcuts are left alone" {
+  tab = open_tab("/")
+  tab.press("ctrl+a")
+  expect not is_sounding(tab)
+  tab.press_in("Play F, overtone 9", "enter")
+  wait(300ms)
+  expect multiple_shown(tab) == "×9" and is_sounding(tab)
+  tab.press("escape")
+  expect not is_sounding(tab)
+}
+
+test "a saved mouth comes back exactly, after a reload" {
+  tab = open_tab("/")
+  tab.type("Lips open", "1000")
+  tab.click("Save to K")
+  tab.reload()
+  expect pad(tab, :k) == "K ×13 G♯6"
+  tab.press("k")
+  wait(400ms)
+  expect sliders(tab) == ["570", "1000", "1000"]
+}
+
+test "a mouth that doesn't whistle isn't saved" {
+  tab = open_tab("/")
+  tab.type("Tongue up", "0")
+  tab.press("shift+a")
+  expect tab.is_visible("This mouth isn't whistling. Find an overtone, and then save it.")
+  expect pad(tab, :a) == "A ×6 G5"
+}
+
+test "Undo takes back the latest change to a key" {
+  tab = open_tab("/")
+  tab.press("shift+a")
+  tab.click("Clear A")
+  expect pad(tab, :a) == "A Empty"
+  tab.press("a")
+  expect not is_sounding(tab)
+  tab.click("Undo")
+  expect pad(tab, :a) == "A ×8 C6"
+}
+
+test "Undo leaves what another tab has saved since" {
+  (one, other) = (open_tab("/"), open_tab("/"))
+  one.click("Clear A")
+  other.click("Save to A")
+  one.click("Undo")
+  expect pad(one, :a) == "A ×8 C6"
+}
+
+test "a key whose overtone is out of reach says so, and stays silent" {
+  tab = open_tab("/")
+  tab.type("Tongue forward", "85")
+  tab.click("Save to L")
+  tab.click("A2")
+  wait(1s)
+  tab.press("l")
+  expect pad(tab, :l) == "L ×5 Not over A2" and not is_sounding(tab)
+}
+
+test "damaged storage gives the starting keys" {
+  tab = open_blank_tab()
+  tab.store(:local, "keys", `{"voicings":[["a",{"overtone":900}]]}`)
+  tab.visit("/")
+  expect pad(tab, :a) == "A ×6 G5"
+}
