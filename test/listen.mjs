@@ -64,11 +64,13 @@ await withPage(process.env.SITE, tapSpeakers, async page => {
   await eventually("C3 sounds with its 8th overtone", () => hears(130.81, 8));
   await slide("Tongue forward", 730);
   await eventually("the tongue picks the 10th, over the same drone", () => hears(130.81, 10));
+  await click("A2");
+  await eventually("another drone takes the whistle with it", () => hears(110, 10));
 
   await slide("Lips open", 0);
   await eventually("closed lips leave only a hum, at the same pitch", async () => {
     const [hum, rest] = [await peak(20, 20_000), await peak(600, 20_000)];
-    return Math.abs(hum.hertz - 130.81) < 1.5 && hum.decibels > -60 && rest.decibels < -80;
+    return Math.abs(hum.hertz - 110) < 1.5 && hum.decibels > -60 && rest.decibels < -80;
   });
 
   await click("Hold the drone");

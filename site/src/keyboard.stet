@@ -26,6 +26,10 @@ pub fn release(key: Key) {
   singer.rest()
 }
 
+pub fn release_all() {
+  for key in copy @held { release(key) }
+}
+
 // Returns false if the key has nothing to sing.
 fn sing(key: Key) -> Bool {
   voicing = @saved.get(key) else return false
@@ -36,7 +40,7 @@ fn sing(key: Key) -> Bool {
 task release_on_blur {
   loop {
     await Window.wait_for(["blur"])
-    for key in copy @held { release(key) }
+    release_all()
   }
 }
 

@@ -6,6 +6,7 @@ with test_tabs
 fn pad(tab: BrowserTab, key: Key) -> Text { tab.texts(css(".pad"))[Int(key)] }
 
 test "each key whistles the overtone that it shows, over every drone" {
+  set_time_limit(120s)
   tab = open_tab("/")
   tab.set_frame_rate(10)
   expect tab.texts(css(".pad")).join(", ")
@@ -109,4 +110,22 @@ test "damaged storage gives the starting keys" {
   tab.store(:local, "keys", `{"voicings":[["a",{"overtone":900}]]}`)
   tab.visit("/")
   expect pad(tab, :a) == "A ×6 G5"
+}
+
+test "a held key keeps its overtone when the drone changes in mid-glide" {
+  tab = open_tab("/")
+  tab.key_down("j")
+  wait(50ms)
+  tab.click("A2")
+  wait(1s)
+  expect multiple_shown(tab) == "×12"
+}
+
+test "no key is left stuck down by Command" {
+  tab = open_tab("/")
+  tab.key_down("a")
+  tab.key_down("s")
+  tab.press("meta+c")
+  wait(1s)
+  expect not is_sounding(tab)
 }

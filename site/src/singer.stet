@@ -18,6 +18,9 @@ pub var lead = Lead.nobody
 pub var drone = Drone.c3
 pub var is_holding_drone = false
 
+// The note that was last asked for, until the mouth is moved by hand.
+var aim: Voicing? = none
+
 pub live sound = Spectrum.of_mouth(@shape, @drone)
 pub live whistle = @sound.whistle()
 pub live is_singing = @is_holding_drone or @lead != :nobody or linger.running
@@ -50,15 +53,24 @@ task hush_when_hidden {
 
 pub fn toggle_drone() { @is_holding_drone = not @is_holding_drone }
 
+// The tongue moves with the drone, so that the whistle stays on the same overtone if it can.
 pub fn set_drone(to: Drone) {
+  kept = @aim else Voicing.of_mouth(@shape, @drone)
   @drone = to
   linger()
+  if @lead is :hand(_) { return }
+  if kept?.mouth_over(to) is some(refitted) { glide_to(refitted) }
 }
 
 pub fn set_shape(to: Mouth) {
   rest()
-  glide_to.stop()
+  drop_aim()
   @shape = to
+}
+
+fn drop_aim() {
+  glide_to.stop()
+  @aim = none
 }
 
 action glide_to(to: Mouth) {
@@ -75,18 +87,18 @@ action glide_to(to: Mouth) {
 // Returns false, and changes nothing, if the overtone is out of reach over this drone.
 pub fn sing(voicing: Voicing, leader: Lead) -> Bool {
   glide_to(voicing.mouth_over(@drone) else return false)
+  @aim = voicing
   @lead = leader
   true
 }
 
 // Shows how an overtone is sung.
 pub fn demonstrate(overtone: Overtone) {
-  glide_to(ear.mouth_for(overtone, @drone) else return)
-  rest()
+  if sing(Voicing { overtone }, :nobody) { linger() }
 }
 
 pub fn grab(pointer: Int, at: Point) {
-  glide_to.stop()
+  drop_aim()
   part = anatomy.part_at(at)
   @lead = :hand(Grip { pointer, part, offset: anatomy.handle(@shape, part) - at })
 }

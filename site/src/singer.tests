@@ -1,5 +1,5 @@
 import test_tabs { css, open_tab, wait }
-import ./helpers { is_sounding }
+import ./helpers { is_sounding, whistle_shown }
 
 with test_tabs
 
@@ -30,8 +30,10 @@ test "hiding the tab ends the drone" {
   expect not is_sounding(tab)
 }
 
-test "the drone's note can be chosen" {
+test "the drone's note can be chosen, and the whistle keeps its multiple" {
   tab = open_tab("/")
   tab.click("A2")
   expect tab.texts(css("#drone dd")) == ["A2", "110.00 Hz"]
+  wait(300ms)
+  expect whistle_shown(tab) == "×8 = A5"
 }

@@ -9,6 +9,8 @@ fn key_of(event: KeyEvent) -> Key? {
 }
 
 pub fn key_down(event: KeyEvent) {
+  // A Mac doesn't report a key that's let go while Command is down.
+  if event.meta { keyboard.release_all() }
   if event.repeat or event.ctrl or event.meta or event.alt { return }
   if event.key == "Escape" { singer.hush() }
   key = key_of(event) else return
