@@ -1,0 +1,75 @@
+// A tune is a row of mouths, each held for a while. The drone runs under all of them.
+import json { Json }
+import ./keys { Voicing }
+import ./pitch { Overtone }
+
+const shortest_note = 30
+const longest_note = 4000
+pub type Milliseconds = Int where shortest_note <= it <= longest_note
+
+// This keeps a tune's link short enough to send.
+pub const most_notes = 200
+
+pub data Note { voicing: Voicing, milliseconds: Milliseconds }
+Note is Json
+
+pub data Tune { notes: List<Note> = [] } where notes.size <= most_notes
+Tune is Json
+
+pub fn Tune.milliseconds(self) -> Int { @notes.sum(note => note.milliseconds) }
+
+// A link has each note's overtone and length, as in "8.400-9.250", and leaves out the mouths.
+pub fn Tune.for_link(self) -> Text {
+  @notes.map(note => "{note.voicing.overtone}.{note.milliseconds}").join("-")
+}
+
+// Reads what `for_link` writes. Lengths are counted in beats of this many milliseconds.
+pub fn Tune.parse(text: Str, beat: Int = 1) -> Tune? {
+  var notes = List<Note>()
+  for word in text.split('-') { notes.push(try parse_note(word, beat)) }
+  if notes.size > most_notes { return none }
+  Tune { notes }
+}
+
+fn parse_note(word: Str, beat: Int) -> Note? {
+  (overtone, some(beats)) = word.cut('.') else return none
+  length = try (try beats.to_int()).checked_mul(beat)
+  Note {
+    voicing: Voicing { overtone: try Overtone.of(try overtone.to_int()) },
+    milliseconds: try Milliseconds.of(length),
+  }
+}
+
+// A key that was pressed, and when, in milliseconds since the recording began.
+data Press { voicing: Voicing, at: Int }
+
+pub type Recording { presses: List<Press> = [] }
+  claim @presses.size <= most_notes
+
+pub fn Recording.new() -> Recording { Recording {} }
+
+pub fn Recording.is_full(self) -> Bool { @presses.size == most_notes }
+
+pub fn Recording.add(edit self, voicing: Voicing, at: Int) {
+  if not @is_full() { @presses.push(Press { voicing, at }) }
+}
+
+// The last note has no next one to end it, and the time spent reaching for Stop isn't music.
+const closing_note = 1000
+
+// Each note lasts until the next one begins.
+pub fn Recording.tune(self) -> Tune {
+  claim result.notes.size == @presses.size
+  claim every i in 0..@presses.size { result.notes[i].voicing == @presses[i].voicing }
+
+  var notes = List<Note>()
+  for i, press in @presses {
+    length = if @presses.get(i + 1) is some(next) { next.at - press.at } else { closing_note }
+    notes.push(Note {
+      voicing: press.voicing,
+      milliseconds: length.clamp(shortest_note, longest_note),
+    })
+  }
+
+  Tune { notes }
+}

@@ -1,0 +1,25 @@
+test "a recording starts at its first note, and cuts a long pause short" {
+  var recording = Recording()
+  expect recording.tune() == Tune {}
+  recording.add(Voicing { overtone: 8 }, 5000)
+  recording.add(Voicing { overtone: 9 }, 5250)
+  recording.add(Voicing { overtone: 10 }, 5251)
+  recording.add(Voicing { overtone: 12 }, 60_000)
+  expect recording.tune().for_link() == "8.250-9.30-10.4000-12.1000"
+}
+
+test "a link gives back the overtones and the rhythm" (tune: Tune) {
+  plain =
+    tune.notes.map(note => Note { ..note, voicing: Voicing { overtone: note.voicing.overtone } })
+  expect (Tune.parse(tune.for_link()) else Tune {}).notes == plain
+}
+
+test "a damaged link is refused" {
+  expect Tune.parse(each("", "8", "8.", "8.400-", "3.400", "20.400", "8.29", "8.4001", "x.400"))
+    is none
+}
+
+test "a link may have 200 notes, and no more" {
+  expect Tune.parse("8.100-".repeat(199) + "8.100")?.milliseconds() == 20_000
+  expect Tune.parse("8.100-".repeat(200) + "8.100") is none
+}
