@@ -32,3 +32,9 @@ h1 em { color: var(--gold); }
 h2 { font-size: 1.2rem; font-weight: 400; }
 
 .stage { display: grid; grid-template-columns: minmax(0, 5fr) minmax(0, 7fr); gap: 1rem; align-items: center; }
+
+.heading { display: flex; flex-wrap: wrap; gap: 0.4rem 1rem; align-items: center; margin-bottom: 0.5rem; }
+
+@media (max-width: 48rem) {
+  .stage { grid-template-columns: minmax(0, 1fr); }
+}

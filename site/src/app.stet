@@ -6,6 +6,7 @@ import ./readout { Readout }
 import ./singer
 import ./speaker
 import ./stone { Stone }
+import ./tune_panel { LinkNotice, TunePanel }
 import ./typing
 
 view Page() {
@@ -28,6 +29,7 @@ view Page() {
         "The sound couldn't start. It needs a browser with Web Audio, and an https address."
       </p>
     }
+    <LinkNotice/>
     <div class="stage">
       <Head/>
       <div class="stack">
@@ -37,6 +39,7 @@ view Page() {
       </div>
     </div>
     <KeyRow/>
+    <TunePanel/>
     <toasts.ToastList/>
   </main>
 }

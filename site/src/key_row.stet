@@ -54,10 +54,11 @@ view KeyTile(which: Key) {
 // that has no count came from Enter or a screen reader, which send no pointer events.
 view Pad(which: Key, voicing: Voicing) {
   live shape = voicing.mouth_over(singer.drone)
+  live is_played_by_tune = singer.lead == :tune and singer.aim == voicing
 
   <button
     class="plain pad"
-    class.down={keyboard.sounding == which}
+    class.down={keyboard.sounding == which or @is_played_by_tune}
     aria-label="Play {which.letter()}, overtone {voicing.overtone}"
     disabled={@shape is none}
     on.pointerdown={if event.button == 0 { keyboard.press(which) }}

@@ -5,13 +5,16 @@ import ./glide { Glide }
 import ./keys { Voicing }
 import ./mouth { Mouth }
 import ./pitch { Drone, Overtone }
+import ./recorder
 import ./spectrum { Spectrum }
+
+const flick_depth = 350
 
 // `offset` goes from the pointer to the part's handle, so that nothing jumps when it's taken.
 pub data Grip { pointer: Int, part: Part, offset: Point }
 
 // One thing at a time moves the mouth, and the latest to ask takes it over.
-pub type Lead = nobody | hand(Grip) | keys
+pub type Lead = nobody | hand(Grip) | keys | tune
 
 pub var shape = Mouth { reach: 570, lift: 1000, lips: 400 }
 pub var lead = Lead.nobody
@@ -19,7 +22,7 @@ pub var drone = Drone.c3
 pub var is_holding_drone = false
 
 // The note that was last asked for, until the mouth is moved by hand.
-var aim: Voicing? = none
+pub var aim: Voicing? = none
 
 pub live sound = Spectrum.of_mouth(@shape, @drone)
 pub live whistle = @sound.whistle()
@@ -36,6 +39,8 @@ pub fn rest() {
   @lead = :nobody
   linger()
 }
+
+pub fn follow_tune() { @lead = :tune }
 
 pub fn hush() {
   @lead = :nobody
@@ -86,9 +91,14 @@ action glide_to(to: Mouth) {
 
 // Returns false, and changes nothing, if the overtone is out of reach over this drone.
 pub fn sing(voicing: Voicing, leader: Lead) -> Bool {
-  glide_to(voicing.mouth_over(@drone) else return false)
+  to = voicing.mouth_over(@drone) else return false
+
+  // The drone never breaks, so a repeated note is marked by a flick of the tongue, as in "la".
+  if @is_singing and @aim == voicing { @shape.lift = max(to.lift - flick_depth, 0) }
+  glide_to(to)
   @aim = voicing
   @lead = leader
+  recorder.hear(voicing)
   true
 }
 

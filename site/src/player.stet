@@ -1,0 +1,72 @@
+// The tune that's chosen, playing it and sharing it.
+import browser
+import router
+import widgets/toasts
+import ./recorder
+import ./singer
+import ./songs { Song }
+import ./tune { Tune }
+
+pub type Choice = song(Song) | recorded | linked
+
+live link_text = router.query("tune")
+pub live linked = Tune.parse(@link_text else "")
+pub live is_link_damaged = @link_text is not none and @linked is none
+
+pub var choice: Choice = if @linked is none { :song(:steppe) } else { :linked }
+pub var repeats = false
+var position = 0
+
+pub live chosen = match @choice {
+  :song(song) => song.tune()
+  :recorded => recorder.saved
+  :linked => @linked else Tune {}
+}
+
+pub live is_playing = singer.lead == :tune
+pub live current_note: Int? = if @is_playing { @position } else { none }
+
+pub fn choose(to: Choice) { @choice = to }
+
+pub fn toggle_repeat() { @repeats = not @repeats }
+
+pub fn toggle_play() {
+  if @is_playing { singer.rest() } else { singer.follow_tune() }
+}
+
+pub fn play_linked() {
+  @choice = :linked
+  singer.follow_tune()
+}
+
+// A key or a hand that takes over the mouth stops this too.
+task play {
+  run while @is_playing
+  restart on @chosen
+
+  // Each note ends at a time counted from the start, so that late timers don't slow the tune.
+  var due = Clock.monotonic()
+  while not @chosen.notes.is_empty() {
+    for i, note in copy @chosen.notes {
+      @position = i
+      _ = singer.sing(note.voicing, :tune)
+      due += Duration.from_ms(note.milliseconds)
+      await sleep(due - Clock.monotonic())
+    }
+
+    if not @repeats { break }
+  }
+
+  singer.rest()
+}
+
+pub action copy_link() {
+  skip if running
+
+  link = "{window.location.origin}{window.location.pathname}?tune={@chosen.for_link()}"
+  if await Clipboard.write(link) {
+    toasts.show("Copied a link to this tune.")
+  } else {
+    toasts.show("This browser wouldn't copy the link, which is {link}", duration: 0s)
+  }
+}

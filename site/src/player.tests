@@ -1,0 +1,89 @@
+import test_tabs { BrowserTab, css, open_tab, wait }
+import ./helpers { is_sounding, multiple_shown }
+
+with test_tabs
+
+// Taps is 104 beats of 170 ms.
+const taps_length = 17680ms
+
+fn playing_taps() -> BrowserTab {
+  tab = open_tab("/")
+  tab.set_frame_rate(20)
+  tab.click("Taps")
+  tab.click("Play")
+  tab
+}
+
+test "a tune moves the mouth, the keys and the roll in time, and then ends" {
+  tab = playing_taps()
+  expect tab.texts(css(".roll li"))[..6] == ["6", "6", "8", "6", "8", "10"]
+  wait(400ms)
+  expect multiple_shown(tab) == "×6" and tab.texts(css(".down b")) == ["A"]
+  wait(3100ms)
+  expect multiple_shown(tab) == "×10" and tab.texts(css(".current:nth-child(6)")) == ["10"]
+  wait(taps_length - 3600ms)
+  expect tab.is_visible("Stop")
+  wait(1s)
+  expect tab.is_visible("Play") and not is_sounding(tab)
+}
+
+test "a repeated note is heard as two" {
+  tab = playing_taps()
+  wait(500ms)
+  expect multiple_shown(tab) == "×6"
+  wait(20ms)
+  expect multiple_shown(tab) == "None"
+  wait(150ms)
+  expect multiple_shown(tab) == "×6"
+}
+
+test "Repeat starts the tune again" {
+  tab = playing_taps()
+  tab.click("Repeat")
+  wait(taps_length + 400ms)
+  expect tab.count(css(".current:first-child")) == 1
+}
+
+test "a key, a slider, Escape and Stop each end a tune" {
+  tab = playing_taps()
+  match each(0..4) {
+    0 => tab.press("g")
+    1 => tab.type("Lips open", "0")
+    2 => tab.press("escape")
+    else => tab.click("Stop")
+  }
+
+  wait(1s)
+  expect tab.is_visible("Play") and not is_sounding(tab)
+}
+
+test "choosing another tune while one plays starts that from its top" {
+  tab = playing_taps()
+  wait(1s)
+  tab.click("Ode to Joy")
+  wait(300ms)
+  expect multiple_shown(tab) == "×10" and tab.count(css(".current:first-child")) == 1
+}
+
+test "the roll draws longer notes wider, and higher ones higher" {
+  bars = playing_taps().bounding_boxes(css(".roll span"))
+  expect (bars[2].width + 1.0).is_near(10.0 * (bars[1].width + 1.0), 1.0)
+  expect bars[5].y < bars[2].y < bars[0].y
+}
+
+test "a copied link plays the same tune for someone else" {
+  tab = playing_taps()
+  tab.click("Copy link")
+  friend = open_tab("/?{(tab.copied() else "").cut('?').1 else ""}", browser: "friend")
+  expect friend.texts(css(".roll li")) == tab.texts(css(".roll li"))
+  friend.click("Ode to Joy")
+  friend.click("Hear it")
+  wait(400ms)
+  expect multiple_shown(friend) == "×6"
+}
+
+test "a damaged link says so, and the songs are still there" {
+  tab = open_tab("/?tune=8.400-99")
+  expect tab.is_visible("The tune in this link is damaged, and can't be played.")
+  expect tab.count(css(".roll li")) == 33
+}

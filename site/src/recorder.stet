@@ -1,0 +1,47 @@
+// Records the notes that are played, and keeps the latest recording.
+import storage
+import widgets/toasts
+import ./keys { Voicing }
+import ./player
+import ./singer
+import ./tune { Recording, Tune }
+
+live slot = storage.slot("tune", Tune {})
+pub live saved = @slot.value
+
+pub var recording: Recording? = none
+var began = Clock.monotonic()
+
+pub fn start() {
+  if player.is_playing { singer.rest() }
+  @began = Clock.monotonic()
+  @recording = Recording()
+}
+
+pub fn hear(voicing: Voicing) {
+  if edit @recording is some(so_far) { so_far.add(voicing, (Clock.monotonic() - @began).ms()) }
+  if @recording?.is_full() == true { finish() }
+}
+
+pub fn finish() {
+  played = (@recording.take() else return).tune()
+  if played.notes.is_empty() {
+    toasts.show("Nothing was played, so nothing was kept.")
+  } else {
+    keep(played)
+  }
+}
+
+action keep(played: Tune) {
+  restart if running
+
+  before = copy @saved
+  @slot.set(played)
+  player.choose(:recorded)
+  notice = "Recorded {played.notes.size.with_noun("note", "notes")}"
+  if before.notes.is_empty() { return toasts.show("{notice}.") }
+  if await toasts.show_with_button("{notice} over your last tune.", "Undo") {
+    // Another tab may have recorded meanwhile.
+    @slot.change(it => if it == played { it = copy before })
+  }
+}

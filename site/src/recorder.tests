@@ -1,0 +1,75 @@
+import test_tabs { BrowserTab, css, open_tab, wait }
+import ./helpers { multiple_shown, sliders }
+
+with test_tabs
+
+fn record(tab: BrowserTab, letters: [Str]) {
+  tab.set_frame_rate(10)
+  tab.click("Record")
+  for letter in letters {
+    tab.press(letter)
+    wait(500ms)
+  }
+
+  tab.click("Finish")
+}
+
+fn roll(tab: BrowserTab) -> Text { tab.texts(css(".roll li")).join(" ") }
+
+test "a recording outlasts a reload, and plays its own mouths in time" {
+  tab = open_tab("/")
+  tab.type("Lips open", "1000")
+  tab.click("Save to K")
+  record(tab, ["a", "k", "g"])
+  tab.reload()
+  tab.click("Clear K")
+  tab.click("Yours")
+  expect roll(tab) == "6 13 10"
+  tab.click("Play")
+  wait(450ms)
+  expect multiple_shown(tab) == "×6"
+  wait(500ms)
+  expect sliders(tab) == ["570", "1000", "1000"]
+}
+
+test "an empty recording leaves the last one alone" {
+  tab = open_tab("/")
+  record(tab, ["d", "f"])
+  record(tab, ["l"])
+  expect tab.is_visible("Nothing was played, so nothing was kept.") and roll(tab) == "8 9"
+}
+
+test "Undo brings back the tune that was recorded over" {
+  tab = open_tab("/")
+  record(tab, ["d", "f"])
+  record(tab, ["j"])
+  expect roll(tab) == "12"
+  tab.click("Undo")
+  expect roll(tab) == "8 9"
+}
+
+test "Record stops a tune that's playing, hears the stone too, and is finished by Escape" {
+  tab = open_tab("/")
+  tab.click("Play")
+  tab.click("Record")
+  wait(2s)
+  expect tab.is_disabled("Play")
+  tab.click("Sing overtone 14")
+  tab.press("escape")
+  expect tab.is_visible("Recorded 1 note.") and roll(tab) == "14"
+}
+
+test "a recording finishes itself at 200 notes" {
+  set_time_limit(120s)
+  tab = open_tab("/")
+  tab.click("Record")
+  for _ in 0..201 { tab.press("d") }
+  expect tab.is_visible("Recorded 200 notes.") and tab.count(css(".roll li")) == 200
+}
+
+test "a recording that can't be stored can still be played" {
+  tab = open_tab("/")
+  tab.set_storage_full(true)
+  record(tab, ["d", "f"])
+  expect roll(tab) == "8 9"
+}

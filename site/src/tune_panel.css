@@ -1,0 +1,33 @@
+fieldset { display: flex; flex-flow: row wrap; align-items: center; gap: 0.5rem; min-width: 0; margin: 0; padding: 0; border: 0; }
+.segmented { flex-wrap: wrap; max-width: 100%; height: auto; }
+.record { min-width: 6.5rem; }
+.play { min-width: 5.5rem; border-color: #a87443; color: var(--gold); }
+
+.roll {
+  display: flex;
+  height: 6.5rem;
+  margin: 0;
+  padding: 1.6rem 0.75rem 0.6rem;
+  border: 1px solid var(--seam);
+  border-radius: var(--radius);
+  background: var(--panel);
+  list-style: none;
+}
+.waiting { align-items: center; justify-content: center; padding-block: 0; color: #e58e76; }
+
+li { position: relative; flex-basis: 0; min-width: 0; margin: 0; container-type: inline-size; }
+
+li span {
+  position: absolute;
+  inset-inline: 0 1px;
+  border-bottom: 4px solid #b98132;
+  color: var(--muted-foreground);
+  font-size: 0.66rem;
+  text-align: center;
+  white-space: nowrap;
+}
+
+@container (max-width: 0.65rem) { li span { font-size: 0; } }
+
+.current span { border-color: var(--gleam); color: white; filter: drop-shadow(0 0 6px var(--gold)); }
+.unreachable span { border-bottom-style: dotted; text-decoration: line-through; }

@@ -1,0 +1,99 @@
+// The controls for tunes, and a picture of the one that's chosen.
+import icons { Icon }
+import ./player { Choice }
+import ./recorder
+import ./singer
+import ./songs { Song }
+import ./tune { Tune }
+
+// The tunes are at the foot of the page, so someone who came by a link is told at its top.
+pub view LinkNotice() {
+  if player.is_link_damaged {
+    <p class="alert warning">"The tune in this link is damaged, and can't be played."</p>
+  } else if player.linked is not none {
+    <p class="row">
+      "Someone sent you a tune."
+      <button
+        class="play small"
+        disabled={recorder.recording is not none}
+        on.click={player.play_linked()}
+      >
+        "Hear it"
+      </button>
+    </p>
+  }
+}
+
+pub view TunePanel() {
+  live is_recording = recorder.recording is not none
+  live shown = recorder.recording?.tune() else player.chosen
+
+  <section>
+    <div class="heading">
+      <h2>"Tunes"</h2>
+      <Playback is_disabled={@is_recording}/>
+      <div class="row end">
+        <button
+          class="record"
+          class.danger={@is_recording}
+          on.click={if @is_recording { recorder.finish() } else { recorder.start() }}
+        >
+          <Icon name={if @is_recording { icons.square } else { icons.circle_dot }}/>
+          if @is_recording { "Finish" } else { "Record" }
+        </button>
+        <button class="ghost" disabled={@is_recording} on.click={player.copy_link()}>
+          <Icon name={icons.link}/>
+          "Copy link"
+        </button>
+      </div>
+    </div>
+    if @is_recording and @shown.notes.is_empty() {
+      <p class="roll waiting">"Play the keys. The recording starts with your first note."</p>
+    } else {
+      <Roll shown={@shown}/>
+    }
+  </section>
+}
+
+view Playback(is_disabled: Bool) {
+  <fieldset class="row" aria-label="Playback" disabled={is_disabled}>
+    <button class="play" on.click={player.toggle_play()}>
+      <Icon name={if player.is_playing { icons.square } else { icons.play }}/>
+      if player.is_playing { "Stop" } else { "Play" }
+    </button>
+    <div class="segmented" role="group" aria-label="Tune">
+      for song in Song.all { <Pick choice={:song(song)} title={song.title}/> }
+      if not recorder.saved.notes.is_empty() { <Pick choice={:recorded} title="Yours"/> }
+      if player.linked is not none { <Pick choice={:linked} title="Sent to you"/> }
+    </div>
+    <button class="ghost" aria-pressed={player.repeats} on.click={player.toggle_repeat()}>
+      <Icon name={icons.repeat}/>
+      "Repeat"
+    </button>
+  </fieldset>
+}
+
+view Pick(choice: Choice, title: Str) {
+  <button aria-pressed={player.choice == choice} on.click={player.choose(choice)}>{title}</button>
+}
+
+// Each note is as wide as it's long, and as high as its overtone.
+view Roll(shown: Tune) {
+  live overtones = shown.notes.map(note => Int(note.voicing.overtone))
+  live lowest = min(@overtones.min() else 6, 6)
+  live highest = max(@overtones.max() else 12, 12)
+
+  <ol class="roll" aria-label="The tune's overtones">
+    for i, note in shown.notes key i {
+      <li
+        class.current={player.current_note == i}
+        class.unreachable={note.voicing.mouth_over(singer.drone) is none}
+        style.flex-grow={note.milliseconds}
+      >
+        <span style.bottom="{(note.voicing.overtone - @lowest) * 100 / (@highest - @lowest)}%">
+          "{note.voicing.overtone}"
+        </span>
+      </li>
+    }
+  </ol>
+}
