@@ -14,6 +14,7 @@ view Page() {
     class="dark"
     class.singing={singer.is_singing}
     on.pointerup={speaker.wake()}
+    on.click={speaker.wake()}
     on.keydown={typing.key_down(event)}
     on.keyup={typing.key_up(event)}
   >

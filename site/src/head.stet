@@ -14,6 +14,7 @@ fn point_of(event: PointerEvent) -> Point {
   Point { x: left, y: top } + Point { x: event.x, y: event.y } * (width / event.width)
 }
 
+// A context menu would swallow the end of a drag, and leave the voice on.
 pub view Head() {
   live glow = sheen.along_tubes(singer.shape, singer.sound)
 
@@ -26,6 +27,7 @@ pub view Head() {
     on.pointerdown={if event.button == 0 { singer.grab(event.id, point_of(event)) }}
     on.pointermove={singer.drag(event.id, point_of(event))}
     on.pointerup={singer.let_go(event.id)}
+    on.contextmenu.prevent={}
     on.pointercancel={singer.let_go(event.id)}
   >
     <Flesh shape={singer.shape}/>

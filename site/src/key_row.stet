@@ -64,6 +64,7 @@ view Pad(which: Key, voicing: Voicing) {
     on.pointerdown={if event.button == 0 { keyboard.press(which) }}
     on.pointermove={}
     on.pointerup={keyboard.release(which)}
+    on.contextmenu.prevent={}
     on.pointercancel={keyboard.release(which)}
     on.click={
       if event.click_count > 0 { return }

@@ -9,8 +9,8 @@ pub type Percent = Int where 0 <= it <= 100
 
 const echo_seconds = 1.8
 
-// The echo is kept well under the voice, so that it can't change which overtone stands out.
-const echo_gain = 0.25
+// The echo is kept well under the voice, since it makes some overtones a little louder than others.
+const echo_gain = 0.35
 
 pub var volume: Percent = 70
 pub var has_failed = false
@@ -23,26 +23,27 @@ live loudness = if singer.is_singing { 0.8 * (F64(@volume) / 100.0).powi(2) } el
 
 pub fn set_volume(percent: Percent) { @volume = percent }
 
-// A phone lets sound start only when a finger lifts, and suspends it again for a call. So the page
-// also calls this at the end of every touch.
+// A phone lets sound start only as a finger lifts, and suspends it again for a call. So the page
+// also calls this at the end of every touch and click.
 pub action wake() {
   overlap if running
 
-  context = @audio else return
-  if context.state != :running {
-    await context.resume() catch _ { @has_failed = true }
-  }
-}
-
-task start_for_note {
-  run while singer.is_singing
-
-  if not window.supports("AudioContext") {
+  if not singer.is_singing { return }
+  if @audio is none and window.supports("AudioContext") { @audio = AudioContext() }
+  context = @audio else {
     @has_failed = true
     return
   }
 
-  if @audio is none { @audio = AudioContext() }
+  // If the device is busy now, the next press tries again.
+  if context.state != :running {
+    await context.resume() catch _ {}
+  }
+}
+
+task wake_for_note {
+  run while singer.is_singing
+
   wake()
 }
 
