@@ -29,12 +29,17 @@ main > header { display: flex; flex-wrap: wrap; gap: 0.75rem 2rem; align-items: 
 
 h1 { font-size: clamp(1.6rem, 4vw, 2.1rem); font-weight: 400; }
 h1 em { color: var(--gold); }
-h2 { font-size: 1.2rem; font-weight: 400; }
+h2 { margin: 0; font-size: 1.2rem; font-weight: 400; }
 
 .stage { display: grid; grid-template-columns: minmax(0, 5fr) minmax(0, 7fr); gap: 1rem; align-items: center; }
 
 .heading { display: flex; flex-wrap: wrap; gap: 0.4rem 1rem; align-items: center; margin-bottom: 0.5rem; }
 
+/* In their usual corner, toasts would cover the Record button. */
+@media (min-width: 48rem) {
+  .toasts { --toasts-inset: 5rem 1rem auto auto; }
+}
+
 @media (max-width: 48rem) {
-  .stage { grid-template-columns: minmax(0, 1fr); }
+  .stage { grid-template-columns: minmax(0, 1fr); gap: 0.25rem; }
 }

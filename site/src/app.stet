@@ -1,4 +1,5 @@
 import widgets/toasts
+import ./about { About }
 import ./controls
 import ./head { Head }
 import ./key_row { KeyRow }
@@ -41,6 +42,7 @@ view Page() {
     </div>
     <KeyRow/>
     <TunePanel/>
+    <About/>
     <toasts.ToastList/>
   </main>
 }

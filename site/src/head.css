@@ -15,7 +15,7 @@ svg {
 svg.held { cursor: grabbing; }
 
 path { stroke-linecap: round; stroke-linejoin: round; }
-text { fill: var(--muted-foreground); font: italic 4.6px var(--font-heading); }
+text { fill: var(--muted-foreground); font: italic 5.2px var(--font-heading); }
 
 .skin { fill: url(#skin); stroke: #a87443; stroke-width: 0.5; }
 .leader { stroke: var(--muted-foreground); stroke-width: 0.25; }
@@ -45,3 +45,9 @@ text { fill: var(--muted-foreground); font: italic 4.6px var(--font-heading); }
 
 @keyframes spread { from { scale: 0.15; } to { scale: 1; opacity: 0; } }
 @keyframes buzz { to { translate: 0 -0.7px; } }
+
+/* On a phone this leaves room for the stone on the same screen, and a margin to scroll by. */
+@media (max-width: 48rem) {
+  svg { max-width: 20rem; margin-inline: auto; }
+  text { font-size: 6px; }
+}

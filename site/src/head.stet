@@ -44,7 +44,7 @@ pub view Head() {
     <path class="folds" d="M 34,118 L 39.6,121 L 34,125 Z M 46,118 L 40.4,121 L 46,125 Z"/>
     if singer.is_singing and not singer.shape.is_closed() { <Ripples/> }
     <text x="135" y="88">"Drag the tongue"</text>
-    <text x="135" y="94">"and the lips"</text>
+    <text x="135" y="95">"and the lips"</text>
     <path class="leader" d="M 48,121 H 74"/>
     <text x="76" y="122.5">"vocal folds"</text>
     for part in Part.all { <Handle shape={singer.shape} part={part}/> }

@@ -18,8 +18,8 @@ li { margin: 0; }
 .pad > * { position: absolute; display: block; }
 .pad b { top: 0.4rem; left: 0.55rem; color: var(--muted-foreground); font-size: 0.85rem; }
 .pad strong { top: 0.3rem; right: 0.55rem; color: var(--gold); font: 1.4rem/1.2 var(--font-heading); }
-.pad small { right: 0.55rem; bottom: 0.2rem; color: #e6d8c3; }
-.pad svg { bottom: 0; left: 4%; width: 84%; max-height: 58%; mask-image: linear-gradient(black 45%, transparent); }
+.pad small { top: 1.9rem; right: 0.55rem; text-align: right; color: #e6d8c3; }
+.pad svg { bottom: 0; left: 4%; width: 72%; max-height: 58%; mask-image: linear-gradient(black 45%, transparent); }
 
 button.pad:hover { border-color: #a87443; }
 button.pad.down { border-color: var(--gleam); background: linear-gradient(#7a4a10, #3d230b); box-shadow: 0 0 1.4rem #f5b94266; }
@@ -34,5 +34,4 @@ button.pad.down { border-color: var(--gleam); background: linear-gradient(#7a4a1
 
 @media (max-width: 48rem) {
   ul { grid-template-columns: repeat(5, minmax(0, 1fr)); gap: 0.3rem; }
-  .pad { height: 4.6rem; }
 }

@@ -50,18 +50,22 @@ pub fn jaw(shape: Mouth) -> Text {
     + " C 69,120 67,126 67,140 Z"
 }
 
+// The root of the muscle shifts a little with the crest.
+fn root_x(shape: Mouth) -> F64 { curves.mix(88.0, 106.0, mouth.share(shape.reach)) }
+
 pub fn tongue(shape: Mouth) -> Text {
   tip_along = min(shape.crest_along() + mouth.tongue_front_slope - 2.0, mouth.teeth_along - 3.0)
   tip = place(tip_along, floor_out(shape, tip_along))
+  chin_x = root_x(shape) + 5.0
   "M {wall(tongue_root_along, tip_along, along => floor_out(shape, along))}"
-    + " C {tip.x + 5.0},{tip.y + 4.0} 108,46 108,56 C 108,68 84,70 70,77 C 60,82 50,90 49,82 Z"
+    + " C {tip.x + 5.0},{tip.y + 4.0} {chin_x},46 {chin_x},56 C {chin_x},68 84,70 70,77 C 60,82 50,90 49,82 Z"
 }
 
 // The muscle fans out from the chin. Its fibers follow the crest, which shows the tongue moving.
 pub fn tongue_fibers(shape: Mouth) -> Text {
   fibers = List.filled_by(8, i => {
     along = curves.mix(tongue_root_along + 10.0, shape.crest_along() + 10.0, F64(i) / 7.0)
-    "M 103,58 Q 84,56 {through([place(along, floor_out(shape, along) - 4.0)])}"
+    "M {root_x(shape)},58 Q 80,56 {through([place(along, floor_out(shape, along) - 4.0)])}"
   })
 
   fibers.join(" ")

@@ -7,3 +7,8 @@ dd { margin: 0; color: var(--muted-foreground); font-variant-numeric: lining-num
 
 #drone .note { color: #e58e76; }
 .named .note { color: var(--gleam); text-shadow: 0 0 0.6em #f5b94288; }
+
+/* There's always room for two lines, so that the sliders don't move under a finger. */
+@media (max-width: 60rem) {
+  dd:last-child { min-height: 2lh; font-size: 0.82rem; }
+}

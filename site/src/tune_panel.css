@@ -1,5 +1,6 @@
 fieldset { display: flex; flex-flow: row wrap; align-items: center; gap: 0.5rem; min-width: 0; margin: 0; padding: 0; border: 0; }
 .segmented { flex-wrap: wrap; max-width: 100%; height: auto; }
+.repeat[aria-pressed="true"] { background: var(--seam); color: var(--gleam); }
 .record { min-width: 6.5rem; }
 .play { min-width: 5.5rem; border-color: #a87443; color: var(--gold); }
 
@@ -31,3 +32,8 @@ li span {
 
 .current span { border-color: var(--gleam); color: white; filter: drop-shadow(0 0 6px var(--gold)); }
 .unreachable span { border-bottom-style: dotted; text-decoration: line-through; }
+
+@media (max-width: 48rem) {
+  fieldset { order: 1; width: 100%; gap: 0.3rem; }
+  .segmented button { padding-inline: 0.45rem; }
+}

@@ -66,9 +66,14 @@ view Playback(is_disabled: Bool) {
       if not recorder.saved.notes.is_empty() { <Pick choice={:recorded} title="Yours"/> }
       if player.linked is not none { <Pick choice={:linked} title="Sent to you"/> }
     </div>
-    <button class="ghost" aria-pressed={player.repeats} on.click={player.toggle_repeat()}>
+    <button
+      class="ghost repeat"
+      aria-label="Repeat"
+      aria-pressed={player.repeats}
+      on.click={player.toggle_repeat()}
+    >
       <Icon name={icons.repeat}/>
-      "Repeat"
+      <span class="wide-only">"Repeat"</span>
     </button>
   </fieldset>
 }
