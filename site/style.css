@@ -29,7 +29,7 @@ main > header { display: flex; flex-wrap: wrap; gap: 0.75rem 2rem; align-items: 
 
 h1 { font-size: clamp(1.6rem, 4vw, 2.1rem); font-weight: 400; }
 h1 em { color: var(--gold); }
-h2 { margin: 0; font-size: 1.2rem; font-weight: 400; }
+h2 { margin: 0; font-family: var(--font-heading); font-size: 1.2rem; font-weight: 400; }
 
 .stage { display: grid; grid-template-columns: minmax(0, 5fr) minmax(0, 7fr); gap: 1rem; align-items: center; }
 

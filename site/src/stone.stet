@@ -71,7 +71,7 @@ view Sheen() {
   live light = sheen.across_stone(singer.shape, singer.drone)
 
   <defs>
-    <linearGradient id="sheen">
+    <linearGradient id="sheen" gradientUnits="userSpaceOnUse" x2={width}>
       for i, brightness in @light key i {
         <stop
           offset={F64(i) / F64(@light.size - 1)}
@@ -91,9 +91,9 @@ view Sheen() {
   for i, fiber in fibers key i {
     <rect
       class="fiber"
-      x={fiber.shift}
-      y={i * fiber_height}
-      width={width}
+      transform="translate({fiber.shift} {i * fiber_height})"
+      x={-spacing}
+      width={width + 2 * spacing}
       height={fiber_height}
       fill-opacity={fiber.opacity}
     />

@@ -35,5 +35,6 @@ li span {
 
 @media (max-width: 48rem) {
   fieldset { order: 1; width: 100%; gap: 0.3rem; }
+  .segmented { order: 1; }
   .segmented button { padding-inline: 0.45rem; }
 }
