@@ -14,8 +14,6 @@ view Page() {
   <main
     class="dark"
     class.singing={singer.is_singing}
-    on.pointerup={speaker.wake()}
-    on.click={speaker.wake()}
     on.keydown={typing.key_down(event)}
     on.keyup={typing.key_up(event)}
   >

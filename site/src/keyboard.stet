@@ -16,6 +16,7 @@ pub fn press(key: Key) {
   if not sing(key) { return }
   @held.retain(other => other != key)
   @held.push(key)
+  singer.follow_keys()
 }
 
 pub fn release(key: Key) {
@@ -33,7 +34,7 @@ pub fn release_all() {
 // Returns false if the key has nothing to sing.
 fn sing(key: Key) -> Bool {
   voicing = @saved.get(key) else return false
-  singer.sing(voicing, :keys)
+  singer.sing(voicing)
 }
 
 // A key that's let go in another window is never reported.

@@ -40,6 +40,8 @@ pub fn rest() {
   linger()
 }
 
+pub fn follow_keys() { @lead = :keys }
+
 pub fn follow_tune() { @lead = :tune }
 
 pub fn hush() {
@@ -90,21 +92,20 @@ action glide_to(to: Mouth) {
 }
 
 // Returns false, and changes nothing, if the overtone is out of reach over this drone.
-pub fn sing(voicing: Voicing, leader: Lead) -> Bool {
+pub fn sing(voicing: Voicing) -> Bool {
   to = voicing.mouth_over(@drone) else return false
 
   // The drone never breaks, so a repeated note is marked by a flick of the tongue, as in "la".
   if @is_singing and @aim == voicing { @shape.lift = max(to.lift - flick_depth, 0) }
   glide_to(to)
   @aim = voicing
-  @lead = leader
   recorder.hear(voicing)
   true
 }
 
 // Shows how an overtone is sung.
 pub fn demonstrate(overtone: Overtone) {
-  if sing(Voicing { overtone }, :nobody) { linger() }
+  if sing(Voicing { overtone }) { rest() }
 }
 
 pub fn grab(pointer: Int, at: Point) {

@@ -15,7 +15,7 @@ const echo_gain = 0.35
 pub var volume: Percent = 70
 pub var has_failed = false
 
-// A browser allows sound only after a press, so this is made for the first note.
+// A browser allows sound only after a press, so this is made at the first one.
 var audio: AudioContext? = none
 
 // Squaring makes the slider's steps sound even, and the rest leaves room for the echo.
@@ -23,12 +23,9 @@ live loudness = if singer.is_singing { 0.8 * (F64(@volume) / 100.0).powi(2) } el
 
 pub fn set_volume(percent: Percent) { @volume = percent }
 
-// A phone lets sound start only as a finger lifts, and suspends it again for a call. So the page
-// also calls this at the end of every touch and click.
-pub action wake() {
+action wake() {
   overlap if running
 
-  if not singer.is_singing { return }
   if @audio is none and window.supports("AudioContext") { @audio = AudioContext() }
   context = @audio else {
     @has_failed = true
@@ -45,6 +42,14 @@ task wake_for_note {
   run while singer.is_singing
 
   wake()
+}
+
+// A phone lets sound start only as a finger lifts, and suspends it again for a call.
+task wake_for_press {
+  loop {
+    await Window.wait_for(["pointerup", "click"])
+    wake()
+  }
 }
 
 task follow_singer {
