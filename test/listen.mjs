@@ -45,7 +45,7 @@ await withPage(process.env.SITE, tapSpeakers, async page => {
     `[...document.querySelectorAll("${tag}")].find(it => it.textContent.trim() == "${text}")`;
   const click = text => run(`${labeled("button", text)}.click()`);
   const slide = (text, value) => run(`{
-    const slider = ${labeled("label", text)}.control;
+    const slider = ${labeled("label", text)}?.control ?? document.querySelector('[aria-label="${text}"]');
     slider.value = ${value};
     slider.dispatchEvent(new Event("input", { bubbles: true }));
   }`);
@@ -73,6 +73,11 @@ await withPage(process.env.SITE, tapSpeakers, async page => {
     return Math.abs(hum.hertz - 110) < 1.5 && hum.decibels > -60 && rest.decibels < -80;
   });
 
+  const isSilent = async () => (await peak(20, 20_000)).decibels < -120;
+  await slide("Volume", 0);
+  await eventually("no volume brings silence", isSilent);
+  await slide("Volume", 100);
+  await eventually("full volume brings the hum back", async () => !(await isSilent()));
   await click("Hold the drone");
-  await eventually("letting go brings silence", async () => (await peak(20, 20_000)).decibels < -120);
+  await eventually("letting go brings silence", isSilent);
 });

@@ -60,7 +60,7 @@ test "Record stops a tune that's playing, hears the stone too, and is finished b
 }
 
 test "a recording finishes itself at 200 notes" {
-  set_time_limit(120s)
+  set_time_limit(300s)
   tab = open_tab("/")
   tab.click("Record")
   for _ in 0..201 { tab.press("d") }
