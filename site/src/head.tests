@@ -74,3 +74,10 @@ test "a tongue that's let go between overtones settles on the nearer" {
   wait(300ms)
   expect multiple_shown(tab) == "×9"
 }
+
+test "the tube over the tongue's crest is drawn 2.4 mm wide" {
+  tab = open_tab("/")
+  tab.type("Tongue forward", "550")
+  expect tab.attribute(css("polygon:nth-of-type(31)"), "points")
+    == "81.9,11.5 85,11.5 85,13.9 81.9,13.9"
+}

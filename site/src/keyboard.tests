@@ -129,3 +129,23 @@ test "no key is left stuck down by Command" {
   wait(1s)
   expect not is_sounding(tab)
 }
+
+test "a key shows its note over the chosen drone, and the tongue that it will give" {
+  tab = open_tab("/")
+  tab.click("A2")
+  expect pad(tab, :j) == "J ×12 E6"
+  pictured = tab.attribute(css("li:nth-child(7) .muscle"), "d")
+  tab.press("j")
+  wait(400ms)
+  expect pictured is not none and tab.attribute(css(".tongue"), "d") == pictured
+}
+
+test "a key that was down when the window was left doesn't sound again" {
+  tab = open_tab("/")
+  tab.key_down("a")
+  tab.hide()
+  tab.show()
+  tab.press("g")
+  wait(1s)
+  expect multiple_shown(tab) == "×10" and not is_sounding(tab)
+}

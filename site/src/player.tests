@@ -87,3 +87,11 @@ test "a damaged link says so, and the songs are still there" {
   expect tab.is_visible("The tune in this link is damaged, and can't be played.")
   expect tab.count(css(".roll li")) == 33
 }
+
+test "a note that's out of reach is struck out, and the one before it is held" {
+  tab = open_tab("/?tune=9.400-19.400-10.400")
+  expect tab.texts(css(".unreachable")) == ["19"]
+  tab.click("Hear it")
+  wait(700ms)
+  expect multiple_shown(tab) == "×9"
+}
