@@ -10,11 +10,24 @@ fn Glide.milliseconds(self) -> Int {
   80 + max(tongue, (@to.lips - @from.lips).abs()) / 5
 }
 
+spec fn is_between(x: Int, a: Int, b: Int) -> Bool { min(a, b) <= x <= max(a, b) }
+
 pub fn Glide.after(self, time: Duration) -> Mouth {
+  claim is_between(result.reach, @from.reach, @to.reach)
+    and is_between(result.lift, @from.lift, @to.lift)
+    and is_between(result.lips, @from.lips, @to.lips)
+
+  // The voice is never cut off between two notes.
+  claim if @from.lips > 0 and @to.lips > 0 { result.lips > 0 }
+
+  // It starts where the mouth was. Even the longest leap is over in 280 ms, and stays over.
+  claim if time.ms() <= 0 { result == @from }
+  claim if time.ms() >= 280 { result == @to }
+
+  if time.ms() <= 0 { return @from }
+  if time.ms() >= @milliseconds() { return @to }
   @part_way(nearest_amount(ease(F64(time.ms()) / F64(@milliseconds()))))
 }
-
-spec fn is_between(x: Int, a: Int, b: Int) -> Bool { min(a, b) <= x <= max(a, b) }
 
 fn Glide.part_way(self, progress: Amount) -> Mouth {
   claim if progress == 0 { result == @from }
@@ -46,4 +59,17 @@ test "a glide starts gently, is halfway at half time, and stays once it arrives"
   expect leap.after(0ms) == leap.from and leap.after(20ms).reach == 784
   expect leap.after(100ms) == Mouth { reach: 500, lift: 950, lips: 400 }
   expect leap.after(200ms) == leap.to and leap.after(1h) == leap.to
+}
+
+test "a glide of any length never turns back, and never jumps" {
+  for distance in 0..=full {
+    start = Mouth { reach: 0, lift: full, lips: 400 }
+    move = Glide { from: start, to: Mouth { reach: distance, lift: full - distance, lips: 400 } }
+    for time in 0..280 {
+      (now, next) = (move.after(Duration.from_ms(time)), move.after(Duration.from_ms(time + 1)))
+
+      // At its fastest, the longest leap covers 1.5 × 1000 / 280 in a millisecond.
+      expect 0 <= next.reach - now.reach <= 6 and 0 <= now.lift - next.lift <= 6
+    }
+  }
 }
