@@ -10,18 +10,29 @@ const reach_step = 5
 // When the tongue is let go, it may shift this far to land on an overtone. That's 3 mm.
 const settling_reach = 75
 
-data Attempt { shape: Mouth, overtone: Overtone, margin: Int }
+type Attempt { shape: Mouth, drone: Drone, overtone: Overtone, margin: Int }
+  claim Spectrum.of_mouth(@shape, @drone).whistle()?.overtone == @overtone
 
 // The search runs once, while the page is built.
-const learned: List<List<Attempt>> = Drone.all.map(practice)
+const learned: List<Attempt> = Drone.all.flat_map(practice)
 
 fn practice(drone: Drone) -> List<Attempt> {
   heard = slide_tongue(Mouth { reach: 0, lift: mouth.full, lips: pursed }, drone, mouth.full)
   pitch.overtones().filter_map(overtone => clearest(heard, overtone))
 }
 
+spec fn is_slid(shape: Mouth, from: Mouth, distance: Int) -> Bool {
+  shape.lift == from.lift
+    and shape.lips == from.lips
+    and (shape.reach - from.reach).abs() <= distance
+}
+
 // Tries the tongue up to `distance` each way from where it is, and keeps the mouths that whistle.
 fn slide_tongue(from: Mouth, drone: Drone, distance: Amount) -> List<Attempt> {
+  claim every tried in result {
+    tried.drone == drone and is_slid(tried.shape, from, distance)
+  }
+
   var heard = List<Attempt>()
   for shift in -distance..=distance by reach_step {
     shape = Mouth { ..from, reach: Amount.of(from.reach + shift) else continue }
@@ -29,6 +40,7 @@ fn slide_tongue(from: Mouth, drone: Drone, distance: Amount) -> List<Attempt> {
     whistle = sound.whistle() else continue
     heard.push(Attempt {
       shape,
+      drone,
       overtone: whistle.overtone,
       margin: sound.margin(whistle.overtone),
     })
@@ -38,16 +50,28 @@ fn slide_tongue(from: Mouth, drone: Drone, distance: Amount) -> List<Attempt> {
 }
 
 fn clearest(heard: [Attempt], overtone: Overtone) -> Attempt? {
+  claim if result is some(best) { heard.has(best) }
+
   heard.filter(it => it.overtone == overtone).max_by(it => it.margin)
 }
 
 // This is none if the overtone is out of reach over that drone.
 pub fn mouth_for(overtone: Overtone, drone: Drone) -> Mouth? {
-  learned[Int(drone)].first_where(known => known.overtone == overtone)?.shape
+  claim if result is some(shape) {
+    Spectrum.of_mouth(shape, drone).whistle()?.overtone == overtone
+  }
+
+  claim if 6 <= overtone <= 14 { result is not none }
+
+  learned.first_where(known => known.drone == drone and known.overtone == overtone)?.shape
 }
 
 // The clearest mouth for the overtone that's nearest to this one, or this one if none is near.
 pub fn settle(shape: Mouth, drone: Drone) -> Mouth {
+  // Only the tongue slides, by 3 mm at most, and only to a place where it whistles.
+  claim is_slid(result, shape, 75)
+  claim result == shape or Spectrum.of_mouth(result, drone).whistle() is not none
+
   heard = slide_tongue(shape, drone, settling_reach)
   nearest = heard.min_by(it => (it.shape.reach - shape.reach).abs()) else return shape
   (clearest(heard, nearest.overtone) else nearest).shape

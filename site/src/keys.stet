@@ -22,6 +22,13 @@ pub fn Voicing.of_mouth(shape: Mouth, drone: Drone) -> Voicing? {
 // A mouth rings at a frequency of its own, so over another drone it may pick a different overtone,
 // or none. The learned mouth then stands in, which keeps a tune the same tune.
 pub fn Voicing.mouth_over(self, drone: Drone) -> Mouth? {
+  // A key never whistles any overtone but its own, whatever was saved on it.
+  claim if result is some(given) {
+    Spectrum.of_mouth(given, drone).whistle()?.overtone == @overtone
+  }
+
+  claim if 6 <= @overtone <= 14 { result is not none }
+
   if @shape is some(own) and whistled_by(own, drone) == @overtone { return own }
   ear.mouth_for(@overtone, drone)
 }

@@ -62,3 +62,23 @@ test "a slider interrupts a glide" {
   wait(300ms)
   expect multiple_shown(tab) == "×6"
 }
+
+// The mouths were learned by the build, whose sines and logarithms may differ from a browser's.
+test "every golden number sings its own overtone, over every drone" {
+  set_time_limit(120s)
+  (drone, golden) = each(
+    ("A2", "6 7 8 9 10 11 12 13 14 15 16"),
+    ("B2", "5 6 7 8 9 10 11 12 13 14 15 17"),
+    ("C3", "5 6 7 8 9 10 11 12 13 14 16"),
+    ("D3", "5 6 7 8 9 10 11 12 13 14"),
+  )
+  tab = open_tab("/")
+  tab.set_frame_rate(5)
+  tab.click(drone)
+  expect tab.texts(css(".numbers button")).join(" ") == golden
+  for overtone in golden.words() {
+    tab.click("Sing overtone {overtone}")
+    wait(500ms)
+    expect multiple_shown(tab) == "×{overtone}"
+  }
+}
