@@ -37,6 +37,18 @@ fn sing(key: Key) -> Bool {
   singer.sing(voicing)
 }
 
+// While a key is down, a new drone can put its overtone out of reach, and Undo or another tab can
+// give it a different one. It's let go, or it would go on whistling a note that isn't its own.
+task release_outdated {
+  restart on @saved, singer.drone
+
+  for key in copy @held {
+    if @saved.get(key)?.mouth_over(singer.drone) is none { release(key) }
+  }
+
+  if @sounding is some(key) and @saved.get(key)?.overtone != singer.aim?.overtone { release(key) }
+}
+
 // A key that's let go in another window is never reported.
 task release_on_blur {
   loop {

@@ -149,3 +149,71 @@ test "a key that was down when the window was left doesn't sound again" {
   wait(1s)
   expect multiple_shown(tab) == "×10" and not is_sounding(tab)
 }
+
+// ×5 is out of reach over A2, where this same mouth whistles ×6.
+fn with_fifth_on_l() -> BrowserTab {
+  tab = open_tab("/")
+  tab.set_frame_rate(10)
+  tab.type("Tongue forward", "85")
+  tab.click("Save to L")
+  tab
+}
+
+test "a held key is let go when a new drone puts it out of reach" {
+  tab = with_fifth_on_l()
+  tab.key_down("l")
+  expect tab.texts(css(".down b")) == ["L"]
+  tab.click("A2")
+  wait(1s)
+  expect tab.count(css(".down")) == 0 and not is_sounding(tab)
+}
+
+test "a held key that has gone out of reach gives way to an older one" {
+  tab = with_fifth_on_l()
+  tab.key_down("g")
+  tab.key_down("l")
+  is_under_another = each(false, true)
+  if is_under_another { tab.key_down("j") }
+  tab.click("A2")
+  if is_under_another { tab.key_up("j") }
+  wait(1s)
+  expect tab.texts(css(".down b")) == ["G"] and multiple_shown(tab) == "×10"
+}
+
+test "a tune doesn't light a key that a new drone has put out of reach" {
+  tab = with_fifth_on_l()
+  tab.click("Record")
+  tab.press("l")
+  tab.click("Finish")
+  tab.click("Play")
+  expect tab.texts(css(".down b")) == ["L"]
+  tab.click("A2")
+  expect tab.count(css(".down")) == 0 and tab.is_visible("Stop")
+}
+
+test "a held key is let go when Undo or another tab takes its overtone away" {
+  (tab, other) = (open_tab("/"), open_tab("/"))
+  tab.click("Save to A")
+  tab.key_down("a")
+  match each(0..3) {
+    0 => tab.click("Undo")
+    1 => other.click("Clear A")
+    else => {
+      other.type("Tongue forward", "730")
+      other.click("Save to A")
+    }
+  }
+
+  wait(1s)
+  expect tab.count(css(".down")) == 0 and not is_sounding(tab)
+}
+
+test "a held key sounds on while its own mouth is saved, or another key is cleared" {
+  tab = open_tab("/")
+  tab.key_down("a")
+  wait(400ms)
+  tab.click("Save to A")
+  tab.click("Clear S")
+  wait(1s)
+  expect tab.texts(css(".down b")) == ["A"] and multiple_shown(tab) == "×6" and is_sounding(tab)
+}
