@@ -4,6 +4,16 @@ import ./mouth { Amount, Mouth, full, nearest_amount }
 
 pub data Glide { from: Mouth, to: Mouth }
 
+const flick_depth = 350
+
+// The drone never breaks, so a repeated note is marked by a flick of the tongue, as in "la". This
+// is the mouth that it glides back from.
+pub fn flicked(from: Mouth, to: Mouth) -> Mouth {
+  claim result.reach == from.reach and result.lips == from.lips
+
+  Mouth { ..from, lift: max(to.lift - flick_depth, 0) }
+}
+
 // A step to the next overtone takes about a tenth of a second, and a leap takes longer.
 fn Glide.milliseconds(self) -> Int {
   tongue = max((@to.reach - @from.reach).abs(), (@to.lift - @from.lift).abs())

@@ -27,6 +27,23 @@ test "a tune moves the mouth, the keys and the roll in time, and then ends" {
   expect tab.is_visible("Play") and not is_sounding(tab)
 }
 
+// The tongue has the farthest to go over A2.
+test "at 30 frames a second, every note of a song is named before the next begins" {
+  set_time_limit(180s)
+  song = Song.all[each(0..Song.all.size)]
+  tab = open_tab("/")
+  tab.set_frame_rate(30)
+  tab.click("A2")
+  tab.click(song.title)
+  tab.click("Play")
+  for i, note in song.tune().notes {
+    wait(Duration.from_ms(note.milliseconds - 1))
+    expect tab.count(css(".current:nth-child({i + 1})")) == 1
+    expect multiple_shown(tab) == "×{note.voicing.overtone}"
+    wait(1ms)
+  }
+}
+
 test "a repeated note is heard as two" {
   tab = playing_taps()
   wait(500ms)

@@ -8,8 +8,6 @@ import ./pitch { Drone, Overtone }
 import ./recorder
 import ./spectrum { Spectrum }
 
-const flick_depth = 350
-
 // `offset` goes from the pointer to the part's handle, so that nothing jumps when it's taken.
 pub data Grip { pointer: Int, part: Part, offset: Point }
 
@@ -94,9 +92,7 @@ action glide_to(to: Mouth) {
 // Returns false, and changes nothing, if the overtone is out of reach over this drone.
 pub fn sing(voicing: Voicing) -> Bool {
   to = voicing.mouth_over(@drone) else return false
-
-  // The drone never breaks, so a repeated note is marked by a flick of the tongue, as in "la".
-  if @is_singing and @aim == voicing { @shape.lift = max(to.lift - flick_depth, 0) }
+  if @is_singing and @aim == voicing { @shape = glide.flicked(@shape, to) }
   glide_to(to)
   @aim = voicing
   recorder.hear(voicing)

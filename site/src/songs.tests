@@ -1,0 +1,37 @@
+import ./glide { Glide }
+import ./mouth { Mouth }
+import ./pitch { Drone }
+import ./spectrum { Spectrum }
+import ./tune { Note }
+
+// A note that whistles for this many milliseconds is named even at 20 frames a second.
+const shortest_whistle = 50
+
+fn mouth_of(note: Note, drone: Drone) -> Mouth {
+  note.voicing.mouth_over(drone) else panic("a song's notes are all in reach")
+}
+
+test "every note of a song reaches its mouth, and whistles for at least its last 50 ms" {
+  notes = Song.all[each(0..Song.all.size)].tune().notes
+  drone = Drone.all[each(0..Drone.all.size)]
+
+  // With Repeat on, the first note follows the last.
+  var from = mouth_of(notes[notes.size - 1], drone)
+  for note in notes {
+    to = mouth_of(note, drone)
+    move = Glide { from: if from == to { glide.flicked(from, to) } else { from }, to }
+    for time in note.milliseconds - shortest_whistle..note.milliseconds {
+      sound = Spectrum.of_mouth(move.after(Duration.from_ms(time)), drone)
+      expect sound.whistle()?.overtone == note.voicing.overtone
+    }
+
+    from = move.after(Duration.from_ms(note.milliseconds))
+    expect from == to
+  }
+}
+
+test "a song's first note outlasts the longest glide, since it may start from any mouth" {
+  for song in Song.all {
+    expect song.tune().notes[0].milliseconds >= 280 + shortest_whistle
+  }
+}
