@@ -1,4 +1,6 @@
 // These listen to the samples themselves.
+import ./ear
+import ./glide { Glide }
 
 const rate = 22_000
 const whistling = Mouth { reach: 570, lift: 1000, lips: 400 }
@@ -42,6 +44,103 @@ test "with any mouth, the wave repeats at the drone's pitch, and has the drone i
   expect height_at(samples, 110.0) > 0.01
 }
 
+// The voice as it would be written with no thought for speed or for blocks. It counts the drone's
+// cycles, and takes each harmonic's sine afresh.
+type PlainVoice { rate: F64, cycles: F64 = 0.0, heights: List<F64> = List.filled(32, 0.0) }
+
+fn PlainVoice.next(edit self, sound: Spectrum, loudness: F64) -> F64 {
+  hertz = F64(sound.drone.centihertz) / 100.0
+  wanted = sound.levels.map(level => 10.0.pow(F64(level) / 200.0))
+  scale = loudness * min(0.2, 0.9 / math.sum(wanted))
+  var sum = 0.0
+  for i in 0..32 {
+    multiple = F64(i + 1)
+    target = if multiple * hertz < @rate / 2.0 { scale * wanted[i] } else { 0.0 }
+    @heights[i] += (target - @heights[i]) / (0.018 * @rate)
+    sum += @heights[i] * (tau * multiple * @cycles).sin()
+  }
+
+  @cycles += hertz / @rate
+  sum
+}
+
+data Block { shape: Mouth, drone: Drone, loudness: mouth.Amount, size: u8 }
+
+fn expect_plain_voice(blocks: [Block], sample_rate: SampleRate) {
+  var synth = Synth(sample_rate), plain = PlainVoice { rate: F64(sample_rate) }
+  for block in blocks {
+    (sound, loudness) = (Spectrum.of_mouth(block.shape, block.drone), mouth.share(block.loudness))
+    synth.aim(sound, loudness)
+    for sample in render(edit synth, block.size) {
+      expect sample.is_near(plain.next(sound, loudness), 1e-6)
+    }
+  }
+}
+
+test "any run of mouths and drones, in blocks of any size, gives the plain voice's samples" (
+  blocks: List<Block>,
+  sample_rate: SampleRate,
+) {
+  expect_plain_voice(blocks, sample_rate)
+}
+
+// A mouth that leaps between a whistle, a vowel and shut lips, as fast as the page ever glides.
+fn restless_mouth(milliseconds: Int) -> Mouth {
+  stops = [
+    whistling,
+    Mouth { reach: 0, lift: 0, lips: 1000 },
+    Mouth { reach: 1000, lift: 1000, lips: 0 },
+  ]
+  leap = milliseconds / 280
+  Glide { from: stops[leap % 3], to: stops[(leap + 1) % 3] }.after(
+    Duration.from_ms(milliseconds % 280)
+  )
+}
+
+// A second of that mouth, in blocks of Web Audio's usual size and some awkward ones.
+fn restless_blocks(drone: Drone, sample_rate: SampleRate) -> List<Block> {
+  sizes: List<u8> = [128, 1, 128, 0, 37, 255]
+  var blocks = List<Block>(), done = 0
+  while done < sample_rate {
+    size = sizes[blocks.size % sizes.size]
+    blocks.push(Block {
+      shape: restless_mouth(done * 1000 / sample_rate),
+      drone,
+      loudness: 1000,
+      size,
+    })
+
+    done += size
+  }
+
+  blocks
+}
+
+const common_rates: List<SampleRate> = [8000, 44_100, 48_000, 96_000]
+
+test "a gliding mouth gives the plain voice's samples, over every drone and at each common rate" {
+  sample_rate = common_rates[each(0..common_rates.size)]
+  expect_plain_voice(restless_blocks(Drone.all[each(0..Drone.all.size)], sample_rate), sample_rate)
+}
+
+// This needs no model. Every sine rises through zero as the drone's cycle begins, however loud it
+// is.
+test "while the mouth glides, each cycle of the drone begins on time, to within a sample" {
+  (drone, hertz) =
+    each((Drone.a2, 110.0), (Drone.b2, 123.47), (Drone.c3, 130.81), (Drone.d3, 146.83))
+  sample_rate: SampleRate = each(44_100, 48_000, 96_000)
+  var synth = Synth(sample_rate), samples = List<F64>()
+  for block in restless_blocks(drone, sample_rate) {
+    synth.aim(Spectrum.of_mouth(block.shape, drone), 1.0)
+    samples.append(render(edit synth, block.size))
+  }
+
+  for turn in 1..hertz.to_int_clamped() {
+    at = (F64(turn * sample_rate) / hertz).round().to_int_clamped()
+    expect samples[at - 1] < 0.0 < samples[at + 1]
+  }
+}
+
 test "the overtone that's named is heard 8 dB above its neighbors" {
   drone = each(Drone.a2, Drone.c3, Drone.d3)
   var named = 0
@@ -57,6 +156,23 @@ test "the overtone that's named is heard 8 dB above its neighbors" {
   }
 
   expect named >= 5
+}
+
+test "every learned overtone is heard with the margin that's shown for it" {
+  drone = Drone.all[each(0..Drone.all.size)]
+  step = pitch.hertz(drone.centihertz)
+  for overtone in pitch.overtones() {
+    shape = ear.mouth_for(overtone, drone) else continue
+    (samples, at) = (sing(shape, drone), F64(overtone) * step)
+    neighbor = max(height_at(samples, at - step), height_at(samples, at + step))
+    shown = F64(Spectrum.of_mouth(shape, drone).margin(overtone)) / 10.0
+    expect (20.0 * (height_at(samples, at) / neighbor).log10()).is_near(shown, 0.01)
+  }
+}
+
+// A loud mouth is turned down to fit under the ceiling, so its levels alone don't settle this.
+test "closing the lips never makes the voice louder" (shape: Mouth) {
+  expect power(sing(Mouth { ..shape, lips: 0 }, :a2)) <= power(sing(shape, :a2))
 }
 
 test "closed lips keep under a tenth of the power, and none of the whistle" {
