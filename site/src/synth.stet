@@ -32,6 +32,7 @@ fn ticks_in_turn(rate: SampleRate) -> Int { rate * 100 }
 // Moves toward a new sound. `loudness` goes from 0 for silence to 1.
 pub fn Synth.aim(edit self, sound: Spectrum, loudness: F64) {
   claim @drone == sound.drone and @clock == old @clock and @rate == old @rate
+  claim identical(@heights, old @heights)
 
   @drone = sound.drone
   scale = loudness * min(unit_height, ceiling / math.sum_of(sound.levels, amplitude))
@@ -44,12 +45,79 @@ pub fn Synth.aim(edit self, sound: Spectrum, loudness: F64) {
 
 fn amplitude(level: Level) -> F64 { 10.0.pow(F64(level) / F64(20 * decibel)) }
 
+// The height of harmonic `i + 1`, once it has followed its target for this many samples.
+spec fn height_after(start: Synth, i: Int, samples: Int) -> F64 {
+  require 0 <= i < harmonic_count
+
+  if samples <= 0 { return start.heights[i] }
+  approach(
+    height_after(start, i, samples - 1),
+    start.targets[i],
+    1.0 / (smoothing_seconds * F64(start.rate)),
+  )
+}
+
+// sin na. That this recurrence gives a sine is trigonometry, and is only tested.
+spec fn sine_of_multiple(n: Int, angle: F64) -> F64 {
+  if n <= 0 { return 0.0 }
+  if n == 1 { return angle.sin() }
+  2.0 * angle.cos() * sine_of_multiple(n - 1, angle) - sine_of_multiple(n - 2, angle)
+}
+
+// The first `count` harmonics, added up. The heights scale them, and have no say in their angles.
+spec fn sum_of_sines(start: Synth, samples: Int, angle: F64, count: Int) -> F64 {
+  require count <= harmonic_count
+
+  if count <= 0 { return 0.0 }
+  sum_of_sines(start, samples, angle, count - 1)
+    + height_after(start, count - 1, samples) * sine_of_multiple(count, angle)
+}
+
+// Sample `i` is made of whole multiples of one angle, which turns at the drone's rate.
+spec fn sample_due(start: Synth, i: Size) -> F32 {
+  ticks = (start.clock + i * start.drone.centihertz) % (start.rate * 100)
+  F32(sum_of_sines(start, i + 1, tau * F64(ticks) / F64(start.rate * 100), harmonic_count))
+}
+
+spec fn has_followed(start: Synth, now: Synth, samples: Int) -> Bool {
+  now.rate == start.rate
+    and identical(now.targets, start.targets)
+    and every i in 0..harmonic_count { identical(now.heights[i], height_after(start, i, samples)) }
+}
+
 pub fn Synth.fill(edit self, edit samples: [F32]) {
+  claim every i in 0..samples.size { identical(samples[i], sample_due(old self, i)) }
+
+  // The next block takes up just where this one stops.
   claim @drone == old @drone and @rate == old @rate
   claim @clock == (old @clock + samples.size * @drone.centihertz) % (@rate * 100)
+  claim has_followed(old self, self, samples.size)
 
-  for i in 0..samples.size { samples[i] = F32(@sample_at(@clock_after(i))) }
+  for i in 0..samples.size {
+    invariant has_followed(old self, self, i)
+    invariant every done in 0..i { identical(samples[done], sample_due(old self, done)) }
+
+    proof carries_on(
+      old self,
+      self,
+      i,
+      tau * F64(@clock_after(i)) / F64(@rate * 100),
+      harmonic_count,
+    )
+    samples[i] = F32(@sample_at(@clock_after(i)))
+  }
+
   @clock = @clock_after(samples.size)
+}
+
+proof fn carries_on(start: Synth, now: Synth, samples: Size, angle: F64, count: Int) {
+  require has_followed(start, now, samples) and count <= harmonic_count
+  claim identical(
+    sum_of_sines(now, 1, angle, count),
+    sum_of_sines(start, samples + 1, angle, count),
+  )
+
+  if count > 0 { carries_on(start, now, samples, angle, count - 1) }
 }
 
 fn Synth.clock_after(self, samples: Size) -> Int {
@@ -57,6 +125,14 @@ fn Synth.clock_after(self, samples: Size) -> Int {
 }
 
 fn Synth.sample_at(edit self, ticks: Int) -> F64 {
+  claim @rate == old @rate and @drone == old @drone and @clock == old @clock
+  claim identical(@targets, old @targets)
+  claim every i in 0..harmonic_count { identical(@heights[i], height_after(old self, i, 1)) }
+  claim identical(
+    result,
+    sum_of_sines(old self, 1, tau * F64(ticks) / F64(@rate * 100), harmonic_count),
+  )
+
   angle = tau * F64(ticks) / F64(ticks_in_turn(@rate))
   pull = 1.0 / (smoothing_seconds * F64(@rate))
 
@@ -64,6 +140,12 @@ fn Synth.sample_at(edit self, ticks: Int) -> F64 {
   twice_cosine = 2.0 * angle.cos()
   var below = 0.0, sine = angle.sin(), sum = 0.0
   for i in 0..harmonic_count {
+    invariant identical(below, sine_of_multiple(i, angle))
+    invariant identical(sine, sine_of_multiple(i + 1, angle))
+    invariant identical(sum, sum_of_sines(old self, 1, angle, i))
+    invariant every n in 0..i { identical(@heights[n], height_after(old self, n, 1)) }
+    invariant every n in i..harmonic_count { identical(@heights[n], old @heights[n]) }
+
     @heights[i] = approach(@heights[i], @targets[i], pull)
     sum += @heights[i] * sine
     (below, sine) = (sine, twice_cosine * sine - below)
