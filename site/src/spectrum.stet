@@ -29,6 +29,9 @@ pub fn Spectrum.of_mouth(mouth: Mouth, drone: Drone) -> Spectrum {
     every i in 0..harmonic_count { result.levels[i] == max(-120 - 100 * i, -900) }
   }
 
+  // No mouth is quieter than that hum, so none can take the drone out and leave a higher note.
+  claim every i in 0..harmonic_count { result.levels[i] >= max(-120 - 100 * i, -900) }
+
   widths = mouth.tube_widths()
   var levels: [Level; harmonic_count] = [silence; harmonic_count]
   for i in 0..harmonic_count {
@@ -96,4 +99,9 @@ pub fn Spectrum.whistle(self) -> Whistle? {
 pub proof fn closed_mouth_never_whistles(mouth: Mouth, drone: Drone) {
   require mouth.lips == 0
   claim Spectrum.of_mouth(mouth, drone).whistle() is none
+}
+
+pub proof fn closing_makes_nothing_louder(mouth: Mouth, drone: Drone, harmonic: Harmonic) {
+  claim Spectrum.of_mouth(Mouth { ..mouth, lips: 0 }, drone).level(harmonic)
+    <= Spectrum.of_mouth(mouth, drone).level(harmonic)
 }
