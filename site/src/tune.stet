@@ -51,6 +51,12 @@ pub fn Recording.new() -> Recording { Recording {} }
 pub fn Recording.is_full(self) -> Bool { @presses.size == most_notes }
 
 pub fn Recording.add(edit self, voicing: Voicing, at: Int) {
+  claim if old @presses.size < 200 {
+    @presses == old @presses + [Press { voicing, at }]
+  } else {
+    @presses == old @presses
+  }
+
   if not @is_full() { @presses.push(Press { voicing, at }) }
 }
 
@@ -61,6 +67,9 @@ const closing_note = 1000
 pub fn Recording.tune(self) -> Tune {
   claim result.notes.size == @presses.size
   claim every i in 0..@presses.size { result.notes[i].voicing == @presses[i].voicing }
+  claim every i in 0..@presses.size - 1 {
+    result.notes[i].milliseconds == min(max(@presses[i + 1].at - @presses[i].at, 30), 4000)
+  }
 
   var notes = List<Note>()
   for i, press in @presses {
