@@ -1,8 +1,8 @@
 #!/usr/bin/env node
 // Page tests can't hear. This plays the built page in Chromium, taps what reaches the speakers,
 // echo and all, and holds that sound to the rules.
-import { setTimeout as sleep } from "node:timers/promises";
 import { withPage } from "./support/chromium.mjs";
+import { controlsOf, eventually } from "./support/controls.mjs";
 
 // This runs in the page. It gives that a `peak(low, high)`, the loudest tone in a range of hertz.
 function tapSpeakers() {
@@ -29,26 +29,9 @@ function tapSpeakers() {
   };
 }
 
-async function eventually(what, isTrue) {
-  for (let tries = 0; tries < 80; tries++) {
-    if (await isTrue()) return console.log(`ok: ${what}`);
-    await sleep(250);
-  }
-  throw new Error(`This never became true: ${what}`);
-}
-
 await withPage(process.env.SITE, tapSpeakers, async page => {
-  const run = async expression =>
-    (await page("Runtime.evaluate", { expression, returnByValue: true, userGesture: true })).result.value;
+  const { run, click, slide } = controlsOf(page);
   const peak = (low, high) => run(`peak(${low}, ${high})`);
-  const labeled = (tag, text) =>
-    `[...document.querySelectorAll("${tag}")].find(it => it.textContent.trim() == "${text}")`;
-  const click = text => run(`${labeled("button", text)}.click()`);
-  const slide = (text, value) => run(`{
-    const slider = ${labeled("label", text)}?.control ?? document.querySelector('[aria-label="${text}"]');
-    slider.value = ${value};
-    slider.dispatchEvent(new Event("input", { bubbles: true }));
-  }`);
 
   async function hears(drone, overtone) {
     const harmonic = n => peak((n - 0.5) * drone, (n + 0.5) * drone);
