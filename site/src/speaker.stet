@@ -1,15 +1,14 @@
 // Plays whatever the singer sings. This is the only file that touches Web Audio.
 import browser
-import random
 import sound
+import worker
+import ./echo
 import ./singer
 import ./synth { SampleRate, Synth }
 
 pub type Percent = Int where 0 <= it <= 100
 
-const echo_seconds = 1.8
-
-// The echo is kept well under the voice, since it makes some overtones a little louder than others.
+// The echo is kept well under the voice, since each note rings on beside the next.
 const echo_gain = 0.35
 
 pub var volume: Percent = 70
@@ -64,7 +63,7 @@ task follow_singer {
   }
 
   voice.connect(context.destination)
-  add_echo(context, voice)
+  add_echo(context, voice, rate)
   loop {
     (sent_sound, sent_loudness) = (copy singer.sound, @loudness)
     await kept.run((edit it) => it.aim(sent_sound, sent_loudness))
@@ -72,23 +71,17 @@ task follow_singer {
   }
 }
 
-// A room's echo is close to a burst of noise that dies away, with different noise for each ear.
-fn add_echo(context: AudioContext, voice: AudioNode) {
-  size = (F64(context.sample_rate) * echo_seconds).to_int_clamped()
-  room = context.create_buffer(2, size, context.sample_rate)
-  var noise = random.new(1)
-  for ear in 0..2 {
-    var burst = List<F32>()
-    for i in 0..size {
-      burst.push(F32((noise.float() - 0.5) * (-7.0 * F64(i) / F64(size)).exp()))
-    }
+// The echo takes a moment to work out, so the voice starts without it.
+action add_echo(context: AudioContext, voice: AudioNode, rate: SampleRate) {
+  skip if running
 
-    room.copy_to_channel(Float32Array(burst), ear)
-  }
+  ears = await worker.run(() => List.filled_by(2, ear => echo.burst(rate, ear))) else return
+  bursts = context.create_buffer(2, ears[0].size, context.sample_rate)
+  for ear, burst in ears { bursts.copy_to_channel(Float32Array(burst), ear) }
 
-  echo = ConvolverNode(context, buffer: room)
+  room = ConvolverNode(context, buffer: bursts)
   softer = GainNode(context, gain: echo_gain)
-  voice.connect(echo)
-  echo.connect(softer)
+  voice.connect(room)
+  room.connect(softer)
   softer.connect(context.destination)
 }

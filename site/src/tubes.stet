@@ -3,6 +3,7 @@
 // folds. Nothing here knows about overtones: the resonances come out of the widths alone.
 import math { pi, tau }
 import ./mouth { tube_length }
+import ./phasor { Phasor }
 
 // In millimeters a second, for warm, damp air.
 const speed_of_sound = 350_000.0
@@ -12,19 +13,6 @@ const speed_of_sound = 350_000.0
 const soft_tubes = 21
 const soft_loss = 0.005
 const hard_loss_by_width = 0.002
-
-// A complex number, which gives the size and the timing of a vibration.
-data Phasor { real: F64, imaginary: F64 }
-Phasor is vector
-
-fn Phasor.times(self, other: Phasor) -> Phasor {
-  Phasor {
-    real: @real * other.real - @imaginary * other.imaginary,
-    imaginary: @real * other.imaginary + @imaginary * other.real,
-  }
-}
-
-fn Phasor.magnitude(self) -> F64 { (@real * @real + @imaginary * @imaginary).sqrt() }
 
 data Air { pressure: Phasor, flow: Phasor }
 
