@@ -1,7 +1,7 @@
 #!/usr/bin/env node
 // An overtone's margin is proved of its levels. This measures it in each ear, after the echo.
 import { withPage } from "./support/chromium.mjs";
-import { controlsOf, eventually } from "./support/controls.mjs";
+import { check, controlsOf, eventually } from "./support/controls.mjs";
 import { tapEars } from "./support/ears.mjs";
 
 // A glide, and then the echo of the note before, are over in this many seconds.
@@ -11,12 +11,6 @@ const settling = 2.2;
 const narrowest = [["A2", 110, 16], ["B2", 123.47, 17], ["C3", 130.81, 16], ["D3", 146.83, 14]];
 
 const spread = levels => Math.max(...levels) - Math.min(...levels);
-
-function check(what, figures, isRight) {
-  const passed = figures.every(isRight);
-  console.log(`${passed ? "ok" : "FAILED"}: ${what}: ${figures.map(it => it.toFixed(2)).join(", ")}`);
-  if (!passed) process.exitCode = 1;
-}
 
 await withPage(process.env.SITE, tapEars, async page => {
   const { run, click } = controlsOf(page);

@@ -1,4 +1,4 @@
-// Works the page's controls, for the scripts that listen to it.
+// Works the page's controls and reports what's found, for the scripts that listen to it.
 import { setTimeout as sleep } from "node:timers/promises";
 
 export async function eventually(what, isTrue) {
@@ -7,6 +7,12 @@ export async function eventually(what, isTrue) {
     await sleep(250);
   }
   throw new Error(`This never became true: ${what}`);
+}
+
+export function check(what, figures, isRight) {
+  const passed = figures.every(isRight);
+  console.log(`${passed ? "ok" : "FAILED"}: ${what}: ${figures.map(it => it.toFixed(2)).join(", ")}`);
+  if (!passed) process.exitCode = 1;
 }
 
 export function controlsOf(page) {

@@ -49,6 +49,21 @@ export function tapEars() {
   const levels = drone =>
     forEachEar(samples => Array.from({ length: 20 }, (_, i) => decibelsAt(samples, (i + 1) * drone)));
 
+  function loudestBetween(samples, low, high, step) {
+    let best = { decibels: -Infinity };
+    for (let hertz = low; hertz <= high; hertz += step) {
+      const decibels = decibelsAt(samples, hertz);
+      if (decibels > best.decibels) best = { hertz, decibels };
+    }
+    return best.hertz;
+  }
+
+  // For each ear, the pitch of the loudest tone that's low enough to be a drone.
+  const dronePitch = () => forEachEar(samples => {
+    const rough = loudestBetween(samples, 80, 180, 1);
+    return loudestBetween(samples, rough - 1, rough + 1, 0.02);
+  });
+
   // Sends 20 harmonics, each at -40 dB, wherever the voice goes, and gives their levels.
   async function probe(drone, seconds) {
     const wave = { imag: [0, ...Array(20).fill(0.01)], disableNormalization: true };
@@ -63,5 +78,5 @@ export function tapEars() {
   }
 
   const hearEcho = () => afterVoice.some(node => node instanceof ConvolverNode);
-  window.ears = { hearEcho, pass, refill, levels, probe };
+  window.ears = { hearEcho, pass, refill, levels, dronePitch, probe };
 }
