@@ -1,4 +1,6 @@
-import test_tabs { css, open_tab }
+import random
+import test_tabs { BrowserTab, css, open_tab, wait }
+import ./helpers { multiple_shown }
 
 with test_tabs
 
@@ -18,4 +20,57 @@ test "the page survives random use" {
   tab = open_tab("/")
   tab.set_frame_rate(10)
   tab.run_random_steps(80)
+}
+
+// Each drone's label, and its pitch in hertz.
+const drones: List<(Text, F64)> = [("A2", 110.0), ("B2", 123.47), ("C3", 130.81), ("D3", 146.83)]
+
+fn expect_rules_kept(tab: BrowserTab, label: Str, hertz: F64) {
+  expect tab.texts(css("#drone dd")) == [label, "{hertz.to_fixed(2)} Hz"]
+  shown = multiple_shown(tab)
+  expect (shown == "Muffled") == (tab.value("Lips open") == "0")
+
+  // A tune may be caught in the middle of a glide.
+  if tab.is_visible("Play") {
+    for lit_key in tab.texts(css(".down strong")) { expect lit_key == shown }
+  }
+
+  overtone = shown.strip_prefix("×")?.to_int() else return
+  detail = tab.texts(css("#whistle dd"))[1]
+  margin = detail.strip_prefix("{(F64(overtone) * hertz).to_fixed(2)} Hz, and ")
+  expect (margin?.strip_suffix(" dB above its neighbors")?.to_int() else 0) >= 8
+}
+
+test "keys, drones, sliders and tunes keep the rules, in whatever order they're used" {
+  set_time_limit(300s)
+  var chance = random.new(each(1..=3)), drone = copy drones[2], held = Set<Text>()
+  tab = open_tab("/")
+  tab.set_frame_rate(5)
+
+  // L gets ×5, which is out of reach over A2.
+  tab.type("Tongue forward", "85")
+  tab.click("Save to L")
+  letters: List<Text> = ["a", "k", "l", "l"]
+  for _ in 0..80 {
+    letter = letters[chance.below(letters.size)]
+    match chance.below(12) {
+      0..=4 => if held.swap_remove(letter) {
+        tab.key_up(letter)
+      } else {
+        _ = held.add(letter)
+        tab.key_down(letter)
+      }
+      5..=7 => {
+        drone = drones[chance.below(drones.size)]
+        tab.click(drone.0)
+      }
+      8 => tab.type("Tongue forward", "{chance.below(201) * 5}")
+      9 => tab.type("Lips open", "{chance.below(3) * 500}")
+      10 => tab.click("Save to K")
+      else => tab.click(css("fieldset .play"))
+    }
+
+    wait(500ms)
+    expect_rules_kept(tab, drone.0, drone.1)
+  }
 }
