@@ -25,7 +25,7 @@ pub fn Spectrum.of_mouth(mouth: Mouth, drone: Drone) -> Spectrum {
   claim result.drone == drone
 
   // A closed mouth leaves a soft drone, in which each harmonic is 10 dB under the one before.
-  claim if mouth.is_closed() {
+  claim if mouth.lips == 0 {
     every i in 0..harmonic_count { result.levels[i] == max(-120 - 100 * i, -900) }
   }
 
