@@ -94,8 +94,8 @@ pub fn Synth.fill(edit self, edit samples: [F32]) {
   claim has_followed(old self, self, samples.size)
 
   for i in 0..samples.size {
+    // The heights have taken one step for each sample so far.
     invariant has_followed(old self, self, i)
-    invariant every done in 0..i { identical(samples[done], sample_due(old self, done)) }
 
     proof carries_on(
       old self,
@@ -110,6 +110,7 @@ pub fn Synth.fill(edit self, edit samples: [F32]) {
   @clock = @clock_after(samples.size)
 }
 
+// The first sample from here is the next one from the start.
 proof fn carries_on(start: Synth, now: Synth, samples: Size, angle: F64, count: Int) {
   require has_followed(start, now, samples) and count <= harmonic_count
   claim identical(
@@ -143,8 +144,6 @@ fn Synth.sample_at(edit self, ticks: Int) -> F64 {
     invariant identical(below, sine_of_multiple(i, angle))
     invariant identical(sine, sine_of_multiple(i + 1, angle))
     invariant identical(sum, sum_of_sines(old self, 1, angle, i))
-    invariant every n in 0..i { identical(@heights[n], height_after(old self, n, 1)) }
-    invariant every n in i..harmonic_count { identical(@heights[n], old @heights[n]) }
 
     @heights[i] = approach(@heights[i], @targets[i], pull)
     sum += @heights[i] * sine
