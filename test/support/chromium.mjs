@@ -8,8 +8,9 @@ import { extname, join } from "node:path";
 
 const contentTypes = { ".html": "text/html", ".js": "text/javascript", ".mjs": "text/javascript" };
 
-async function serve(site) {
+async function serve(site, network) {
   const server = createServer(async (request, response) => {
+    if (network.drops(request.url)) return request.socket.destroy();
     const path = new URL(request.url, "http://127.0.0.1").pathname.replace(/\/$/, "/index.html");
     const body = await readFile(join(site, path)).catch(() => null);
     const type = contentTypes[extname(path)] ?? "text/plain";
@@ -50,8 +51,10 @@ function connect(browser) {
 }
 
 // Opens the site with `prepare` run before its own scripts, and passes `steps` a way to command it.
+// `steps` also gets the network, whose `drops` it can replace to choose which requests are lost.
 export async function withPage(site, prepare, steps) {
-  const server = await serve(site);
+  const network = { drops: () => false };
+  const server = await serve(site, network);
   const profile = await mkdtemp(join(tmpdir(), "listen-"));
   const browser = launch(profile);
   const exited = once(browser, "exit").then(() => server.close());
@@ -63,7 +66,7 @@ export async function withPage(site, prepare, steps) {
     await page("Page.enable");
     await page("Page.addScriptToEvaluateOnNewDocument", { source: `(${prepare})()` });
     await page("Page.navigate", { url: `http://127.0.0.1:${server.address().port}/` });
-    await steps(page);
+    await steps(page, network);
   } finally {
     send("Browser.close");
     await exited;
