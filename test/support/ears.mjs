@@ -77,6 +77,7 @@ export function tapEars() {
     return heard;
   }
 
+  const hearVoice = () => afterVoice.length > 0;
   const hearEcho = () => afterVoice.some(node => node instanceof ConvolverNode);
-  window.ears = { hearEcho, pass, refill, levels, dronePitch, probe };
+  window.ears = { hearVoice, hearEcho, pass, refill, levels, dronePitch, probe };
 }
