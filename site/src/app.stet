@@ -26,7 +26,7 @@ view Page() {
     </header>
     if speaker.has_failed {
       <p class="alert warning" role="alert">
-        "The sound couldn't start. It needs a browser with Web Audio, and an https address."
+        "The sound couldn't start. It needs a connection, an https address and a browser with Web Audio."
       </p>
     }
     <LinkNotice/>

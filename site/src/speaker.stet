@@ -43,10 +43,12 @@ task wake_for_note {
   wake()
 }
 
+fn next_press() { await Window.wait_for(["pointerup", "click", "keyup"]) }
+
 // A phone lets sound start only as a finger lifts, and suspends it again for a call.
 task wake_for_press {
   loop {
-    await Window.wait_for(["pointerup", "click"])
+    await next_press()
     wake()
   }
 }
@@ -58,10 +60,14 @@ task follow_singer {
   rate = SampleRate.of(F64(context.sample_rate).to_int_clamped())
     else panic("Web Audio has no other sample rates")
   var (voice, kept) = await sound.keep(context, () => Synth(rate), Synth.fill) else {
+    // A context remembers a script that it couldn't load, so the next press starts with a new one.
     @has_failed = true
+    await context.close() catch _ {}
+    @audio = none
     return
   }
 
+  @has_failed = false
   voice.connect(context.destination)
   add_echo(context, voice, rate)
   loop {
@@ -75,7 +81,7 @@ task follow_singer {
 action add_echo(context: AudioContext, voice: AudioNode, rate: SampleRate) {
   skip if running
 
-  ears = await worker.run(() => List.filled_by(2, ear => echo.burst(rate, ear))) else return
+  ears = await work_out_echo(rate)
   bursts = context.create_buffer(2, ears[0].size, context.sample_rate)
   for ear, burst in ears { bursts.copy_to_channel(Float32Array(burst), ear) }
 
@@ -84,4 +90,13 @@ action add_echo(context: AudioContext, voice: AudioNode, rate: SampleRate) {
   voice.connect(room)
   room.connect(softer)
   softer.connect(context.destination)
+}
+
+// If the worker's script can't be fetched now, the next press tries again.
+fn work_out_echo(rate: SampleRate) -> List<List<F32>> {
+  loop {
+    answer = await worker.run(() => List.filled_by(2, ear => echo.burst(rate, ear)))
+    if answer is some(ears) { return ears }
+    await next_press()
+  }
 }
