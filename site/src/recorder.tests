@@ -73,3 +73,11 @@ test "a recording that can't be stored can still be played" {
   record(tab, ["d", "f"])
   expect roll(tab) == "8 9"
 }
+
+test "the browser asks before a reload throws away a recording that's under way" {
+  tab = open_tab("/")
+  tab.click("Record")
+  tab.press("a")
+  tab.reload()
+  expect tab.browser_messages() == ["Leave site?"]
+}
