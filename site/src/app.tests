@@ -74,3 +74,47 @@ test "keys, drones, sliders and tunes keep the rules, in whatever order they're 
     expect_rules_kept(tab, drone.0, drone.1)
   }
 }
+
+type Effort = record | finish | play_note | save_key | fill_storage | empty_storage
+type Efforts = List<Effort> where it.size <= 10
+
+// The keys, and the recording that's under way or else the one that's kept.
+fn work_shown(tab: BrowserTab) -> (List<Text>, List<Text>) {
+  pads = tab.texts(css(".pad"))
+  if tab.is_visible("Finish") {
+    if tab.count(css(".roll li")) > 0 { return (pads, tab.texts(css(".roll li"))) }
+    tab.click("Finish")
+  }
+
+  if not tab.is_visible("Yours") { return (pads, []) }
+  tab.click("Yours")
+  (pads, tab.texts(css(".roll li")))
+}
+
+fn expect_asked_just_if_work_is_lost(efforts: [Effort]) {
+  tab = open_tab("/")
+  for effort in efforts {
+    match effort {
+      :record => if tab.is_visible("Record") { tab.click("Record") }
+      :finish => tab.press_in("Hold the drone", "escape")
+      :play_note => tab.press("a")
+      :save_key => tab.press("shift+k")
+      :fill_storage => tab.set_storage_full(true)
+      :empty_storage => tab.set_storage_full(false)
+    }
+  }
+
+  before = work_shown(tab)
+  tab.reload()
+  expect tab.browser_messages().has("Leave site?") == (work_shown(tab) != before)
+}
+
+test "leaving asks first just when it would lose work" (efforts: Efforts) {
+  set_time_limit(120s)
+  expect_asked_just_if_work_is_lost(efforts)
+}
+
+test "leaving asks first if a key or a tune couldn't be stored" {
+  efforts: List<Effort> = each([:save_key], [:record, :play_note, :finish])
+  expect_asked_just_if_work_is_lost([:fill_storage] + efforts)
+}
