@@ -1,14 +1,23 @@
+import router
 import widgets/toasts
 import ./about { About }
 import ./controls
 import ./head { Head }
 import ./key_row { KeyRow }
+import ./keyboard
 import ./readout { Readout }
+import ./recorder
 import ./singer
 import ./speaker
 import ./stone { Stone }
 import ./tune_panel { LinkNotice, TunePanel }
 import ./typing
+
+task protect_unsaved_work {
+  run while keyboard.has_unsaved_work or recorder.has_unsaved_work
+
+  await router.ask_before_leaving("Leave, and lose what hasn't been saved?")
+}
 
 view Page() {
   <main

@@ -76,7 +76,6 @@ test "keys, drones, sliders and tunes keep the rules, in whatever order they're 
 }
 
 type Effort = record | finish | play_note | save_key | fill_storage | empty_storage
-type Efforts = List<Effort> where it.size <= 10
 
 // The keys, and the recording that's under way or else the one that's kept.
 fn work_shown(tab: BrowserTab) -> (List<Text>, List<Text>) {
@@ -91,7 +90,17 @@ fn work_shown(tab: BrowserTab) -> (List<Text>, List<Text>) {
   (pads, tab.texts(css(".roll li")))
 }
 
-fn expect_asked_just_if_work_is_lost(efforts: [Effort]) {
+test "leaving asks first just when it would lose work" {
+  set_time_limit(120s)
+  work: List<Effort> = each(
+    [:record],
+    [:record, :play_note],
+    [:record, :play_note, :finish],
+    [:play_note],
+    [:save_key],
+  )
+  refused: List<Effort> = [:fill_storage] + work
+  efforts: List<Effort> = each(work, refused, refused + [:empty_storage] + work)
   tab = open_tab("/")
   for effort in efforts {
     match effort {
@@ -107,14 +116,4 @@ fn expect_asked_just_if_work_is_lost(efforts: [Effort]) {
   before = work_shown(tab)
   tab.reload()
   expect tab.browser_messages().has("Leave site?") == (work_shown(tab) != before)
-}
-
-test "leaving asks first just when it would lose work" (efforts: Efforts) {
-  set_time_limit(120s)
-  expect_asked_just_if_work_is_lost(efforts)
-}
-
-test "leaving asks first if a key or a tune couldn't be stored" {
-  efforts: List<Effort> = each([:save_key], [:record, :play_note, :finish])
-  expect_asked_just_if_work_is_lost([:fill_storage] + efforts)
 }

@@ -6,6 +6,7 @@ import ./singer
 
 live slot = storage.slot("keys", Keyboard.starter())
 pub live saved = @slot.value
+pub live has_unsaved_work = @slot.has_failed
 
 // There's one mouth, so the latest of these sounds. Letting go of it returns to the one before.
 var held: List<Key> = []

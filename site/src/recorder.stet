@@ -12,6 +12,8 @@ pub live saved = @slot.value
 pub var recording: Recording? = none
 var began = Clock.monotonic()
 
+pub live has_unsaved_work = @slot.has_failed or @recording?.is_empty() == false
+
 pub fn start() {
   if player.is_playing { singer.rest() }
   @began = Clock.monotonic()

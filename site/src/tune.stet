@@ -48,6 +48,8 @@ pub type Recording { presses: List<Press> = [] }
 
 pub fn Recording.new() -> Recording { Recording {} }
 
+pub fn Recording.is_empty(self) -> Bool { @presses.is_empty() }
+
 pub fn Recording.is_full(self) -> Bool { @presses.size == most_notes }
 
 pub fn Recording.add(edit self, voicing: Voicing, at: Int) {
