@@ -217,3 +217,11 @@ test "a held key sounds on while its own mouth is saved, or another key is clear
   wait(1s)
   expect tab.texts(css(".down b")) == ["A"] and multiple_shown(tab) == "×6" and is_sounding(tab)
 }
+
+test "Undo brings back the mouth that a double click on Save replaced" {
+  tab = open_tab("/")
+  tab.double_click("Save to A")
+  expect pad(tab, :a) == "A ×8 C6"
+  tab.click("Undo")
+  expect pad(tab, :a) == "A ×6 G5"
+}
