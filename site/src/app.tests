@@ -117,3 +117,37 @@ test "leaving asks first just when it would lose work" {
   tab.reload()
   expect tab.browser_messages().has("Leave site?") == (work_shown(tab) != before)
 }
+
+test "Undo goes back through every change in a quick run of them, of keys or of recordings" {
+  set_time_limit(120s)
+  var chance = random.new(each(1..=3))
+  changes_keys = each(true, false)
+  tab = open_tab("/")
+  for button in ["Record", "Sing overtone 14", "Finish"] { tab.click(button) }
+
+  var history: List<(List<Text>, List<Text>)> = [work_shown(tab)]
+  for _ in 0..10 {
+    letter = ["A", "K"][chance.below(2)]
+    if not changes_keys {
+      tab.click("Record")
+      tab.click("Sing overtone {6 + chance.below(3)}")
+      tab.click("Finish")
+    } else if chance.below(3) == 0 and tab.is_enabled("Clear {letter}") {
+      tab.click("Clear {letter}")
+    } else {
+      tab.type("Tongue forward", ["570", "730"][chance.below(2)])
+      tab.click("Save to {letter}")
+    }
+
+    work = work_shown(tab)
+    if history.last() != work { history.push(work) }
+  }
+
+  expect history.size > 3
+  for earlier in reverse history[..history.size - 1] {
+    tab.click("Undo")
+    expect work_shown(tab) == earlier
+  }
+
+  expect not tab.is_visible("Undo")
+}
