@@ -123,6 +123,7 @@ test "Undo goes back through every change in a quick run of them, of keys or of 
   var chance = random.new(each(1..=3))
   changes_keys = each(true, false)
   tab = open_tab("/")
+  tab.set_frame_rate(5)
   for button in ["Record", "Sing overtone 14", "Finish"] { tab.click(button) }
 
   var history: List<(List<Text>, List<Text>)> = [work_shown(tab)]
@@ -146,6 +147,7 @@ test "Undo goes back through every change in a quick run of them, of keys or of 
   expect history.size > 3
   for earlier in reverse history[..history.size - 1] {
     tab.click("Undo")
+    wait(600ms)
     expect work_shown(tab) == earlier
   }
 

@@ -1,6 +1,7 @@
 // The keyboard's state: what's saved on each key, and which keys are down.
 import storage
 import widgets/toasts
+import ./history
 import ./keys { Key, Keyboard, Voicing }
 import ./singer
 
@@ -72,14 +73,18 @@ pub fn clear(key: Key) {
   change(key, none, "Cleared {key.letter()}.")
 }
 
-// A newer change takes this one's Undo away, so that can't wipe out later work.
-action change(key: Key, voicing: Voicing?, notice: Text) {
-  restart if running
+data Change { key: Key, before: Voicing?, after: Voicing? }
 
+live changes = history.recent<Change>(6s, on.undo: undo(value))
+
+fn change(key: Key, after: Voicing?, notice: Str) {
   before = @saved.get(key)
-  @slot.change(it => it.set(key, voicing))
-  if await toasts.show_with_button(notice, "Undo", duration: 6s) {
-    // Another tab may have changed the key meanwhile.
-    @slot.change(it => if it.get(key) == voicing { it.set(key, before) })
-  }
+  @slot.change(it => it.set(key, after))
+  if before == after { return toasts.show(notice) }
+  @changes.add(notice, Change { key, before, after })
+}
+
+// Another tab may have changed the key meanwhile.
+fn undo(made: Change) {
+  @slot.change(it => if it.get(made.key) == made.after { it.set(made.key, made.before) })
 }

@@ -225,3 +225,17 @@ test "Undo brings back the mouth that a double click on Save replaced" {
   tab.click("Undo")
   expect pad(tab, :a) == "A ×6 G5"
 }
+
+test "a double click on Undo takes back just one change" {
+  tab = open_tab("/")
+  tab.click("Save to K")
+  tab.click("Save to L")
+  tab.hover("Undo")
+  for _ in 0..2 {
+    tab.pointer_down()
+    tab.pointer_up()
+    wait(300ms)
+  }
+
+  expect [pad(tab, :k), pad(tab, :l)] == ["K ×8 C6", "L Empty"]
+}

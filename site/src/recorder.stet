@@ -1,6 +1,7 @@
 // Records the notes that are played, and keeps the latest recording.
 import storage
 import widgets/toasts
+import ./history
 import ./keys { Voicing }
 import ./player
 import ./singer
@@ -34,16 +35,20 @@ pub fn finish() {
   }
 }
 
-action keep(played: Tune) {
-  restart if running
+data Change { before: Tune, after: Tune }
 
+live changes = history.recent<Change>(10s, on.undo: undo(value))
+
+fn keep(played: Tune) {
   before = copy @saved
   @slot.set(played)
   player.choose(:recorded)
   notice = "Recorded {played.notes.size.with_noun("note", "notes")}"
-  if before.notes.is_empty() { return toasts.show("{notice}.") }
-  if await toasts.show_with_button("{notice} over your last tune.", "Undo") {
-    // Another tab may have recorded meanwhile.
-    @slot.change(it => if it == played { it = copy before })
-  }
+  if before.notes.is_empty() or before == played { return toasts.show("{notice}.") }
+  @changes.add("{notice} over your last tune.", Change { before, after: played })
+}
+
+// Another tab may have recorded meanwhile.
+fn undo(made: Change) {
+  @slot.change(it => if it == made.after { it = copy made.before })
 }
