@@ -239,3 +239,13 @@ test "a double click on Undo takes back just one change" {
 
   expect [pad(tab, :k), pad(tab, :l)] == ["K ×8 C6", "L Empty"]
 }
+
+test "Undo brings back a key that another tab saved while this one was frozen" {
+  (tab, other) = (open_tab("/"), open_tab("/", browser: "other"))
+  other.type("Tongue forward", "730")
+  other.click("Save to A")
+  tab.store(:local, "keys", other.stored(:local, "keys"), is_heard: false)
+  tab.click(each("Save to A", "Clear A"))
+  tab.click("Undo")
+  expect pad(tab, :a) == "A ×10 E6"
+}

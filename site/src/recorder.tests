@@ -81,3 +81,13 @@ test "the browser asks before a reload throws away a recording that's under way"
   tab.reload()
   expect tab.browser_messages() == ["Leave site?"]
 }
+
+// A tab that's frozen in the background doesn't hear what another saves.
+test "Undo brings back a tune that another tab recorded while this one was frozen" {
+  tab = open_tab("/")
+  theirs = `{"notes":[{"voicing":{"overtone":9},"milliseconds":500}]}`
+  tab.store(:local, "tune", theirs, is_heard: false)
+  record(tab, ["j"])
+  tab.click("Undo")
+  expect roll(tab) == "9"
+}
