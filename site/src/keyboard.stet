@@ -78,8 +78,12 @@ data Change { key: Key, before: Voicing?, after: Voicing? }
 live changes = history.recent<Change>(6s, on.undo: undo(value))
 
 fn change(key: Key, after: Voicing?, notice: Str) {
-  before = @saved.get(key)
-  @slot.change(it => it.set(key, after))
+  before = @slot.change(it => {
+    replaced = it.get(key)
+    it.set(key, after)
+    replaced
+  })
+
   if before == after { return toasts.show(notice) }
   @changes.add(notice, Change { key, before, after })
 }

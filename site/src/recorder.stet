@@ -40,8 +40,7 @@ data Change { before: Tune, after: Tune }
 live changes = history.recent<Change>(10s, on.undo: undo(value))
 
 fn keep(played: Tune) {
-  before = copy @saved
-  @slot.set(played)
+  before = @slot.change(it => replace(edit it, copy played))
   player.choose(:recorded)
   notice = "Recorded {played.notes.size.with_noun("note", "notes")}"
   if before.notes.is_empty() or before == played { return toasts.show("{notice}.") }
