@@ -1,5 +1,5 @@
 import test_tabs { css, open_tab, wait }
-import ./helpers { is_sounding, whistle_shown }
+import ./helpers { is_sounding, multiple_shown, whistle_shown }
 
 with test_tabs
 
@@ -36,4 +36,13 @@ test "the drone's note can be chosen, and the whistle keeps its multiple" {
   expect tab.texts(css("#drone dd")) == ["A2", "110.00 Hz"]
   wait(300ms)
   expect whistle_shown(tab) == "×8 = A5"
+}
+
+test "the whistle keeps its multiple when two drones are chosen in quick succession" {
+  tab = open_tab("/")
+  tab.click("A2")
+  wait(50ms)
+  tab.click("D3")
+  wait(300ms)
+  expect multiple_shown(tab) == "×8"
 }
