@@ -1,5 +1,6 @@
+import random
 import test_tabs { css, open_tab, wait }
-import ./helpers { is_sounding, multiple_shown, whistle_shown }
+import ./helpers { is_sounding, multiple_shown, pull, sliders, whistle_shown }
 
 with test_tabs
 
@@ -45,4 +46,44 @@ test "the whistle keeps its multiple when two drones are chosen in quick success
   tab.click("D3")
   wait(300ms)
   expect multiple_shown(tab) == "×8"
+}
+
+test "however a whistle was found, any run of drones keeps it, and the first gives its mouth back" {
+  set_time_limit(120s)
+  tab = open_tab("/")
+  tab.set_frame_rate(20)
+  (multiple, mouth) = match each(0..4) {
+    0 => {
+      tab.type("Lips open", "1000")
+      ("×13", "570 1000 1000")
+    }
+    1 => {
+      pull(tab, (84.0, 22.0), (86.2, 15.0))
+      tab.pointer_up()
+      ("×9", "655 1000 400")
+    }
+    2 => {
+      tab.click("Sing overtone 10")
+      ("×10", "730 1000 400")
+    }
+    else => {
+      tab.press("f")
+      ("×9", "655 1000 400")
+    }
+  }
+
+  var chance = random.new(1)
+  for _ in 0..5 {
+    for _ in 0..3 {
+      tab.click(["A2", "B2", "D3"][chance.below(3)])
+      wait(Duration.from_ms(chance.below(120)))
+    }
+
+    wait(400ms)
+    expect multiple_shown(tab) == multiple
+  }
+
+  tab.click("C3")
+  wait(400ms)
+  expect sliders(tab).join(" ") == mouth
 }
