@@ -19,7 +19,8 @@ pub var lead = Lead.nobody
 pub var drone = Drone.c3
 pub var is_holding_drone = false
 
-// The note that was last asked for, until the mouth is moved by hand.
+// The note that the mouth last set out for, until it's moved by hand. In mid-glide, the mouth
+// itself may be whistling any other.
 pub var aim: Voicing? = none
 
 pub live sound = Spectrum.of_mouth(@shape, @drone)
@@ -60,11 +61,10 @@ pub fn toggle_drone() { @is_holding_drone = not @is_holding_drone }
 
 // The tongue moves with the drone, so that the whistle stays on the same overtone if it can.
 pub fn set_drone(to: Drone) {
-  kept = @aim else Voicing.of_mouth(@shape, @drone)
+  if @aim is none and @lead is not :hand(_) { @aim = Voicing.of_mouth(@shape, @drone) }
   @drone = to
   linger()
-  if @lead is :hand(_) { return }
-  if kept?.mouth_over(to) is some(refitted) { glide_to(refitted) }
+  if @aim?.mouth_over(to) is some(refitted) { glide_to(refitted) }
 }
 
 pub fn set_shape(to: Mouth) {
@@ -117,7 +117,12 @@ pub fn drag(pointer: Int, to: Point) {
 
 pub fn let_go(pointer: Int) {
   grip = grip_of(pointer) else return
-  if grip.part == :tongue { glide_to(ear.settle(@shape, @drone)) }
+  if grip.part == :tongue {
+    settled = ear.settle(@shape, @drone)
+    glide_to(settled)
+    @aim = Voicing.of_mouth(settled, @drone)
+  }
+
   rest()
 }
 
