@@ -249,3 +249,14 @@ test "Undo brings back a key that another tab saved while this one was frozen" {
   tab.click("Undo")
   expect pad(tab, :a) == "A ×10 E6"
 }
+
+test "a note that's repeated on another key is heard as two" {
+  tab = open_tab("/")
+  tab.press("d")
+  wait(300ms)
+  tab.press("shift+k")
+  tab.press("k")
+  expect multiple_shown(tab) == "None"
+  wait(300ms)
+  expect multiple_shown(tab) == "×8"
+}
