@@ -260,3 +260,23 @@ test "a note that's repeated on another key is heard as two" {
   wait(300ms)
   expect multiple_shown(tab) == "×8"
 }
+
+test "a press breaks the whistle just when it repeats the overtone, whatever played either note" {
+  tab = open_tab("/")
+  tab.set_frame_rate(10)
+  tab.click("Save to K")
+  buttons = [
+    ("Play D, overtone 8", 8), ("Play K, overtone 8", 8), ("Sing overtone 8", 8),
+    ("Play F, overtone 9", 9),
+  ]
+  for (first, overtone) in buttons {
+    for (second, next) in buttons {
+      tab.click(first)
+      wait(300ms)
+      tab.click(second)
+      expect multiple_shown(tab) == if next == overtone { "None" } else { "×{overtone}" }
+      wait(300ms)
+      expect multiple_shown(tab) == "×{next}"
+    }
+  }
+}
