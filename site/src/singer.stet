@@ -92,7 +92,7 @@ action glide_to(to: Mouth) {
 // Returns false, and changes nothing, if the overtone is out of reach over this drone.
 pub fn sing(voicing: Voicing) -> Bool {
   to = voicing.mouth_over(@drone) else return false
-  if @is_singing and @aim == voicing { @shape = glide.flicked(@shape, to) }
+  if @is_singing and @aim?.overtone == voicing.overtone { @shape = glide.flicked(@shape, to) }
   glide_to(to)
   @aim = voicing
   recorder.hear(voicing)
