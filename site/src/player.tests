@@ -112,3 +112,17 @@ test "a note that's out of reach is struck out, and the one before it is held" {
   wait(700ms)
   expect multiple_shown(tab) == "×9"
 }
+
+test "a link plays a high overtone that its sender found by hand" {
+  tab = open_tab("/")
+  tab.type("Tongue forward", "1000")
+  tab.type("Lips open", "470")
+  for button in ["Save to K", "Record", "Play K, overtone 18", "Finish", "Copy link"] {
+    tab.click(button)
+  }
+
+  friend = open_tab("/?{(tab.copied() else "").cut('?').1 else ""}", browser: "friend")
+  friend.click("Hear it")
+  wait(400ms)
+  expect multiple_shown(friend) == "×18"
+}
