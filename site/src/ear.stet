@@ -55,13 +55,22 @@ fn clearest(heard: [Attempt], overtone: Overtone) -> Attempt? {
   heard.filter(it => it.overtone == overtone).max_by(it => it.margin)
 }
 
+// The overtones that some mouth whistles. That there are no others is only tested.
+pub spec fn is_in_reach(overtone: Overtone, drone: Drone) -> Bool {
+  match drone {
+    :a2 => 6 <= overtone <= 17
+    :b2 | :c3 => 5 <= overtone <= 19
+    :d3 => 4 <= overtone <= 18
+  }
+}
+
 // This is none if the overtone is out of reach over that drone.
 pub fn mouth_for(overtone: Overtone, drone: Drone) -> Mouth? {
   claim if result is some(shape) {
     Spectrum.of_mouth(shape, drone).whistle()?.overtone == overtone
   }
 
-  claim if 6 <= overtone <= 14 { result is not none }
+  claim if is_in_reach(overtone, drone) { result is not none }
 
   learned.first_where(known => known.drone == drone and known.overtone == overtone)?.shape
 }

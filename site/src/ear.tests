@@ -27,3 +27,15 @@ test "a vowel is left as it is" {
   vowel = Mouth { reach: 333, lift: 100, lips: 900 }
   expect settle(vowel, :c3) == vowel
 }
+
+// The rarest overtones need a tongue that's almost at the roof.
+test "every overtone that a hand can find has a learned mouth" {
+  set_time_limit(120s)
+  (drone, lift) = (Drone.all[each(0..Drone.all.size)], each(1000, 960))
+  for reach in 0..=1000 by 20 {
+    for lips in 0..=1000 by 10 {
+      whistle = Spectrum.of_mouth(Mouth { reach, lift, lips }, drone).whistle() else continue
+      expect mouth_for(whistle.overtone, drone) is not none
+    }
+  }
+}

@@ -27,7 +27,7 @@ pub fn Voicing.mouth_over(self, drone: Drone) -> Mouth? {
     Spectrum.of_mouth(given, drone).whistle()?.overtone == @overtone
   }
 
-  claim if 6 <= @overtone <= 14 { result is not none }
+  claim if ear.is_in_reach(@overtone, drone) { result is not none }
 
   if @shape is some(own) and whistled_by(own, drone) == @overtone { return own }
   ear.mouth_for(@overtone, drone)
