@@ -7,7 +7,8 @@ import { tapEars } from "./support/ears.mjs";
 // A glide, and then the echo of the note before, are over in this many seconds.
 const settling = 2.2;
 
-// Each drone, with the golden number that stands least clear over it.
+// Each drone, with the golden number that has the least to spare over it. ×17 over A2 has nothing
+// to spare, at 8.0 dB, so only the probe's bound holds for that.
 const narrowest = [["A2", 110, 16], ["B2", 123.47, 17], ["C3", 130.81, 16], ["D3", 146.83, 14]];
 
 const spread = levels => Math.max(...levels) - Math.min(...levels);

@@ -3,9 +3,21 @@ import ./mouth { Amount, Mouth }
 import ./pitch { Drone, Overtone }
 import ./spectrum { Spectrum }
 
-// Every overtone is learned with the lips this far open, so that a tune is all in the tongue.
+// Most overtones are learned with the lips this far open, so that a tune is all in the tongue.
 const pursed = 400
 const reach_step = 5
+
+// The rest need other lips. A search of those is too slow for a build, so here is what it finds.
+const stretches = [
+  Mouth { reach: 30, lift: 1000, lips: 355 },
+  Mouth { reach: 830, lift: 1000, lips: 605 },
+  Mouth { reach: 840, lift: 1000, lips: 530 },
+  Mouth { reach: 840, lift: 1000, lips: 580 },
+  Mouth { reach: 1000, lift: 990, lips: 425 },
+  Mouth { reach: 1000, lift: 990, lips: 470 },
+  Mouth { reach: 1000, lift: 950, lips: 515 },
+  Mouth { reach: 1000, lift: 960, lips: 580 },
+]
 
 // When the tongue is let go, it may shift this far to land on an overtone. That's 3 mm.
 const settling_reach = 75
@@ -18,7 +30,8 @@ const learned: List<Attempt> = Drone.all.flat_map(practice)
 
 fn practice(drone: Drone) -> List<Attempt> {
   heard = slide_tongue(Mouth { reach: 0, lift: mouth.full, lips: pursed }, drone, mouth.full)
-  pitch.overtones().filter_map(overtone => clearest(heard, overtone))
+  stretched = stretches.flat_map(shape => slide_tongue(shape, drone, 0))
+  pitch.overtones().filter_map(it => clearest(heard, it) else clearest(stretched, it))
 }
 
 spec fn is_slid(shape: Mouth, from: Mouth, distance: Int) -> Bool {

@@ -106,8 +106,8 @@ test "a damaged link says so, and the songs are still there" {
 }
 
 test "a note that's out of reach is struck out, and the one before it is held" {
-  tab = open_tab("/?tune=9.400-19.400-10.400")
-  expect tab.texts(css(".unreachable")) == ["19"]
+  tab = open_tab("/?tune=9.400-4.400-10.400")
+  expect tab.texts(css(".unreachable")) == ["4"]
   tab.click("Hear it")
   wait(700ms)
   expect multiple_shown(tab) == "×9"

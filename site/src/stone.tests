@@ -67,10 +67,10 @@ test "a slider interrupts a glide" {
 test "every golden number sings its own overtone, over every drone" {
   set_time_limit(120s)
   (drone, golden) = each(
-    ("A2", "6 7 8 9 10 11 12 13 14 15 16"),
-    ("B2", "5 6 7 8 9 10 11 12 13 14 15 17"),
-    ("C3", "5 6 7 8 9 10 11 12 13 14 16"),
-    ("D3", "5 6 7 8 9 10 11 12 13 14"),
+    ("A2", "6 7 8 9 10 11 12 13 14 15 16 17"),
+    ("B2", "5 6 7 8 9 10 11 12 13 14 15 16 17 18 19"),
+    ("C3", "5 6 7 8 9 10 11 12 13 14 15 16 17 18 19"),
+    ("D3", "4 5 6 7 8 9 10 11 12 13 14 15 16 17 18"),
   )
   tab = open_tab("/")
   tab.set_frame_rate(5)
