@@ -46,8 +46,19 @@ fn slide_tongue(from: Mouth, drone: Drone, distance: Amount) -> List<Attempt> {
     tried.drone == drone and is_slid(tried.shape, from, distance)
   }
 
+  spec is_start_heard =
+    distance % reach_step == 0 and Spectrum.of_mouth(from, drone).whistle() is not none
+  claim if is_start_heard {
+    any tried in result { tried.shape == from }
+  }
+
   var heard = List<Attempt>()
   for shift in -distance..=distance by reach_step {
+    // Once the tongue has passed its starting place, that has been tried.
+    invariant if shift > 0 and is_start_heard {
+      any tried in heard { tried.shape == from }
+    }
+
     shape = Mouth { ..from, reach: Amount.of(from.reach + shift) else continue }
     sound = Spectrum.of_mouth(shape, drone)
     whistle = sound.whistle() else continue
@@ -63,7 +74,7 @@ fn slide_tongue(from: Mouth, drone: Drone, distance: Amount) -> List<Attempt> {
 }
 
 fn clearest(heard: [Attempt], overtone: Overtone) -> Attempt? {
-  claim if result is some(best) { heard.has(best) }
+  claim if result is some(best) { heard.has(best) and best.overtone == overtone }
 
   heard.filter(it => it.overtone == overtone).max_by(it => it.margin)
 }
@@ -93,6 +104,11 @@ pub fn settle(shape: Mouth, drone: Drone) -> Mouth {
   // Only the tongue slides, by 3 mm at most, and only to a place where it whistles.
   claim is_slid(result, shape, 75)
   claim result == shape or Spectrum.of_mouth(result, drone).whistle() is not none
+
+  // Letting go never loses the overtone that was found.
+  claim if Spectrum.of_mouth(shape, drone).whistle() is some(found) {
+    Spectrum.of_mouth(result, drone).whistle()?.overtone == found.overtone
+  }
 
   heard = slide_tongue(shape, drone, settling_reach)
   nearest = heard.min_by(it => (it.shape.reach - shape.reach).abs()) else return shape

@@ -11,6 +11,9 @@ const flick_depth = 350
 pub fn flicked(from: Mouth, to: Mouth) -> Mouth {
   claim result.reach == from.reach and result.lips == from.lips
 
+  // The tongue drops well under where it's going, or as low as it can.
+  claim result.lift == 0 or result.lift <= to.lift - 350
+
   Mouth { ..from, lift: max(to.lift - flick_depth, 0) }
 }
 

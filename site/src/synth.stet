@@ -34,10 +34,14 @@ pub fn Synth.aim(edit self, sound: Spectrum, loudness: F64) {
   claim @drone == sound.drone and @clock == old @clock and @rate == old @rate
   claim identical(@heights, old @heights)
 
+  // A sine over half of the sample rate would come out at some other, unrelated pitch.
+  claim every i in 0..harmonic_count {
+    if (i + 1) * sound.drone.centihertz >= @rate * 50 { identical(@targets[i], 0.0) }
+  }
+
   @drone = sound.drone
   scale = loudness * min(unit_height, ceiling / math.sum_of(sound.levels, amplitude))
   for i, level in sound.levels {
-    // A sine over half of the sample rate would come out at some other, unrelated pitch.
     can_be_played = 2 * (i + 1) * @drone.centihertz < ticks_in_turn(@rate)
     @targets[i] = if can_be_played { scale * amplitude(level) } else { 0.0 }
   }

@@ -73,6 +73,8 @@ pub fn Recording.tune(self) -> Tune {
     result.notes[i].milliseconds == min(max(@presses[i + 1].at - @presses[i].at, 30), 4000)
   }
 
+  claim if result.notes.last() is some(last) { last.milliseconds == 1000 }
+
   var notes = List<Note>()
   for i, press in @presses {
     length = if @presses.get(i + 1) is some(next) { next.at - press.at } else { closing_note }
