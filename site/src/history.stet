@@ -1,8 +1,8 @@
 // Offers Undo in a toast, for the keys and for the recording.
 import widgets/toasts
 
-// Changes that follow one another share one toast, which goes back a step at each press. They're
-// forgotten once it goes, so a slip can't take away the Undo of the slip before it.
+// Changes that follow one another share one toast, which goes back a step at each press. So a
+// slip can't take away the Undo of the slip before it. They're all forgotten once the toast goes.
 pub helper recent<Change: Copy + Owned>(duration: Duration, on.undo: Change) {
   var steps: List<(Text, Change)> = []
 
