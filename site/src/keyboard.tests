@@ -280,3 +280,18 @@ test "a press breaks the whistle just when it repeats the overtone, whatever pla
     }
   }
 }
+
+test "each of six quick taps is named" {
+  tab = open_tab("/")
+  tab.key_down("a")
+  wait(500ms)
+  tab.key_up("a")
+  for _ in 0..3 {
+    for (letter, multiple) in [("j", "×12"), ("a", "×6")] {
+      tab.key_down(letter)
+      wait(120ms)
+      expect multiple_shown(tab) == multiple
+      tab.key_up(letter)
+    }
+  }
+}

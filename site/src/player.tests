@@ -126,3 +126,17 @@ test "a link plays a high overtone that its sender found by hand" {
   wait(400ms)
   expect multiple_shown(friend) == "×18"
 }
+
+test "each note of a quick passage is named in its own time, and the tempo is kept" {
+  tab = open_tab("/?tune=6.500-12.120-6.120-12.120-12.120-8.500")
+  tab.set_frame_rate(30)
+  tab.click(each("C3", "A2", "B2", "D3"))
+  tab.click("Play")
+  for (overtone, length) in [(6, 500), (12, 120), (6, 120), (12, 120), (12, 120), (8, 500)] {
+    wait(Duration.from_ms(length - 1))
+    expect multiple_shown(tab) == "×{overtone}" and tab.is_visible("Stop")
+    wait(1ms)
+  }
+
+  expect tab.is_visible("Play")
+}
