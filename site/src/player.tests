@@ -1,3 +1,4 @@
+import random
 import test_tabs { BrowserTab, css, open_tab, wait }
 import ./helpers { is_sounding, multiple_shown }
 
@@ -139,4 +140,31 @@ test "each note of a quick passage is named in its own time, and the tempo is ke
   }
 
   expect tab.is_visible("Play")
+}
+
+fn golden_numbers(tab: BrowserTab) -> List<Text> { tab.texts(css(".numbers button")) }
+
+test "any note in reach that lasts 100 ms is named before the next, at 30 frames a second or more" {
+  set_time_limit(120s)
+  (drone, frame_rate) = each(("A2", 30), ("B2", 31), ("C3", 60), ("D3", 30))
+  tab = open_tab("/")
+  tab.click(drone)
+  golden = golden_numbers(tab)
+
+  // The widest leaps and their repeats come first, and then notes that are drawn at random.
+  (low, high) = (golden[0], golden[golden.size - 1])
+  var chance = random.new(frame_rate), notes = [high, high, low, low, high].map(it => (it, 100))
+  for _ in 0..25 {
+    notes.push((golden[chance.below(golden.size)], 100 + chance.below(25)))
+  }
+
+  tab.visit("/?tune={notes.map(((overtone, length)) => "{overtone}.{length}").join("-")}")
+  tab.set_frame_rate(frame_rate)
+  tab.click(drone)
+  tab.click("Play")
+  for (overtone, length) in notes {
+    wait(Duration.from_ms(length - 1))
+    expect multiple_shown(tab) == "×{overtone}"
+    wait(1ms)
+  }
 }

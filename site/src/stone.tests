@@ -1,3 +1,4 @@
+import random
 import test_tabs { BrowserTab, css, open_tab, wait }
 import ./helpers { multiple_shown, number_in }
 
@@ -79,6 +80,24 @@ test "every golden number sings its own overtone, over every drone" {
   for overtone in golden.words() {
     tab.click("Sing overtone {overtone}")
     wait(500ms)
+    expect multiple_shown(tab) == "×{overtone}"
+  }
+}
+
+test "any run of keys and golden numbers names each on the first frame after 80 ms" {
+  set_time_limit(120s)
+  tab = open_tab("/")
+  tab.set_frame_rate(50)
+  tab.click(each("A2", "B2", "C3", "D3"))
+  golden = tab.texts(css(".numbers button"))
+  var chance = random.new(golden.size)
+  for _ in 0..20 {
+    overtone = golden[chance.below(golden.size)]
+    pad = css(".pad", showing: "×{overtone}")
+    tab.click(
+      if tab.count(pad) == 1 and chance.below(3) > 0 { pad } else { "Sing overtone {overtone}" }
+    )
+    wait(100ms)
     expect multiple_shown(tab) == "×{overtone}"
   }
 }
