@@ -36,7 +36,7 @@ pub fn release_all() {
 // Returns false if the key has nothing to sing.
 fn sing(key: Key) -> Bool {
   voicing = @saved.get(key) else return false
-  singer.sing(voicing)
+  singer.sing(voicing, :press)
 }
 
 // While a key is down, a new drone can put its overtone out of reach, and Undo or another tab can

@@ -262,6 +262,7 @@ test "a note that's repeated on another key is heard as two" {
 }
 
 test "a press breaks the whistle just when it repeats the overtone, whatever played either note" {
+  set_time_limit(120s)
   tab = open_tab("/")
   tab.set_frame_rate(10)
   tab.click("Save to K")

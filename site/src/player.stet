@@ -49,7 +49,7 @@ task play {
   while not @chosen.notes.is_empty() {
     for i, note in copy @chosen.notes {
       @position = i
-      _ = singer.sing(note.voicing)
+      _ = singer.sing(note.voicing, :note(note.milliseconds))
       due += Duration.from_ms(note.milliseconds)
       await sleep(due - Clock.monotonic())
     }

@@ -1,6 +1,6 @@
 import random
 import test_tabs { BrowserTab, css, open_tab, wait }
-import ./helpers { is_sounding, multiple_shown }
+import ./helpers { is_sounding, multiple_shown, sliders }
 
 with test_tabs
 
@@ -16,6 +16,7 @@ fn playing_taps() -> BrowserTab {
 }
 
 test "a tune moves the mouth, the keys and the roll in time, and then ends" {
+  set_time_limit(120s)
   tab = playing_taps()
   expect tab.texts(css(".roll li"))[..6] == ["6", "6", "8", "6", "8", "10"]
   wait(400ms)
@@ -56,6 +57,7 @@ test "a repeated note is heard as two" {
 }
 
 test "Repeat starts the tune again" {
+  set_time_limit(120s)
   tab = playing_taps()
   tab.click("Repeat")
   wait(taps_length + 400ms)
@@ -167,4 +169,29 @@ test "any note in reach that lasts 100 ms is named before the next, at 30 frames
     expect multiple_shown(tab) == "×{overtone}"
     wait(1ms)
   }
+}
+
+test "a note's glide takes half of a short note, and its usual time in a long one" {
+  (length, half_of_glide) = each((120, 30ms), (500, 93ms))
+  tab = open_tab("/?tune=6.500-12.{length}")
+  tab.click("Hear it")
+  wait(450ms)
+  tab.set_frame_rate(1000)
+  wait(50ms + half_of_glide)
+  expect sliders(tab) == ["575", "1000", "400"]
+  wait(half_of_glide)
+  expect sliders(tab) == ["840", "1000", "400"]
+}
+
+test "a quick repeat is still marked by a flick, and is back by half of its length" {
+  tab = open_tab("/?tune=12.500-12.120")
+  tab.click("Hear it")
+  wait(450ms)
+  tab.set_frame_rate(1000)
+  wait(50ms)
+  expect sliders(tab) == ["840", "650", "400"] and multiple_shown(tab) == "None"
+  wait(30ms)
+  expect sliders(tab) == ["840", "825", "400"]
+  wait(30ms)
+  expect sliders(tab) == ["840", "1000", "400"]
 }

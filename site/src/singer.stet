@@ -1,7 +1,7 @@
 // The singer's state: the shape of the mouth, what's moving it, and whether the voice is on.
 import ./anatomy { Part, Point }
 import ./ear
-import ./glide { Glide }
+import ./glide { Glide, Pace }
 import ./keys { Voicing }
 import ./mouth { Mouth }
 import ./pitch { Drone, Overtone }
@@ -64,7 +64,7 @@ pub fn set_drone(to: Drone) {
   if @aim is none and @lead is not :hand(_) { @aim = Voicing.of_mouth(@shape, @drone) }
   @drone = to
   linger()
-  if @aim?.mouth_over(to) is some(refitted) { glide_to(refitted) }
+  if @aim?.mouth_over(to) is some(refitted) { glide_to(refitted, :unhurried) }
 }
 
 pub fn set_shape(to: Mouth) {
@@ -78,10 +78,10 @@ fn drop_aim() {
   @aim = none
 }
 
-action glide_to(to: Mouth) {
+action glide_to(to: Mouth, pace: Pace) {
   restart if running
 
-  move = Glide { from: @shape, to }
+  move = Glide { from: @shape, to, pace }
   start = Clock.monotonic()
   while @shape != to {
     _ = await Window.next_frame()
@@ -90,10 +90,10 @@ action glide_to(to: Mouth) {
 }
 
 // Returns false, and changes nothing, if the overtone is out of reach over this drone.
-pub fn sing(voicing: Voicing) -> Bool {
+pub fn sing(voicing: Voicing, pace: Pace) -> Bool {
   to = voicing.mouth_over(@drone) else return false
   if @is_singing and @aim?.overtone == voicing.overtone { @shape = glide.flicked(@shape, to) }
-  glide_to(to)
+  glide_to(to, pace)
   @aim = voicing
   recorder.hear(voicing)
   true
@@ -101,7 +101,7 @@ pub fn sing(voicing: Voicing) -> Bool {
 
 // Shows how an overtone is sung.
 pub fn demonstrate(overtone: Overtone) {
-  if sing(Voicing { overtone }) { rest() }
+  if sing(Voicing { overtone }, :press) { rest() }
 }
 
 pub fn grab(pointer: Int, at: Point) {
@@ -119,7 +119,7 @@ pub fn let_go(pointer: Int) {
   grip = grip_of(pointer) else return
   if grip.part == :tongue {
     settled = ear.settle(@shape, @drone)
-    glide_to(settled)
+    glide_to(settled, :unhurried)
     @aim = Voicing.of_mouth(settled, @drone)
   }
 

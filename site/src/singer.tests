@@ -87,3 +87,34 @@ test "however a whistle was found, any run of drones keeps it, and the first giv
   wait(400ms)
   expect sliders(tab).join(" ") == mouth
 }
+
+test "a press glides for 80 ms, and a change of drone or a settling tongue takes its time" {
+  tab = open_tab("/")
+  tab.set_frame_rate(1000)
+
+  // They go from 570 to 840, from 570 to 425, and from 0 to 75.
+  (half_of_glide, halfway) = match each(0..4) {
+    0 => {
+      tab.press("j")
+      (40ms, "705")
+    }
+    1 => {
+      tab.click("Sing overtone 12")
+      (40ms, "705")
+    }
+    2 => {
+      tab.click("A2")
+      (55ms, "495")
+    }
+    else => {
+      tab.click("A2")
+      tab.type("Tongue forward", "0")
+      pull(tab, (84.0, 22.0), (84.0, 22.0))
+      tab.pointer_up()
+      (48ms, "40")
+    }
+  }
+
+  wait(half_of_glide)
+  expect tab.value("Tongue forward") == halfway
+}

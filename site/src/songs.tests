@@ -19,7 +19,8 @@ test "every note of a song reaches its mouth, and whistles for at least its last
   var from = mouth_of(notes[notes.size - 1], drone)
   for note in notes {
     to = mouth_of(note, drone)
-    move = Glide { from: if from == to { glide.flicked(from, to) } else { from }, to }
+    start = if from == to { glide.flicked(from, to) } else { from }
+    move = Glide { from: start, to, pace: :note(note.milliseconds) }
     for time in note.milliseconds - shortest_whistle..note.milliseconds {
       sound = Spectrum.of_mouth(move.after(Duration.from_ms(time)), drone)
       expect sound.whistle()?.overtone == note.voicing.overtone

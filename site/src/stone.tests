@@ -49,7 +49,7 @@ test "a closed mouth leaves four needles, at -12, -22, -32 and -42 dB" {
 test "pressing an overtone glides the tongue to it" {
   tab = open_tab("/")
   tab.click("Sing overtone 12")
-  wait(80ms)
+  wait(45ms)
   expect 600 < (tab.value("Tongue forward").to_int() else 0) < 800
   wait(300ms)
   expect multiple_shown(tab) == "×12"

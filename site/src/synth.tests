@@ -1,6 +1,6 @@
 // These listen to the samples themselves.
 import ./ear
-import ./glide { Glide }
+import ./glide { Glide, Pace }
 
 const rate = 22_000
 const whistling = Mouth { reach: 570, lift: 1000, lips: 400 }
@@ -84,27 +84,27 @@ test "any run of mouths and drones, in blocks of any size, gives the plain voice
   expect_plain_voice(blocks, sample_rate)
 }
 
-// A mouth that leaps between a whistle, a vowel and shut lips, as fast as the page ever glides.
-fn restless_mouth(milliseconds: Int) -> Mouth {
+// A mouth that leaps between a whistle, a vowel and shut lips.
+fn restless_mouth(milliseconds: Int, pace: Pace) -> Mouth {
   stops = [
     whistling,
     Mouth { reach: 0, lift: 0, lips: 1000 },
     Mouth { reach: 1000, lift: 1000, lips: 0 },
   ]
   leap = milliseconds / 280
-  Glide { from: stops[leap % 3], to: stops[(leap + 1) % 3] }.after(
+  Glide { from: stops[leap % 3], to: stops[(leap + 1) % 3], pace }.after(
     Duration.from_ms(milliseconds % 280)
   )
 }
 
 // A second of that mouth, in blocks of Web Audio's usual size and some awkward ones.
-fn restless_blocks(drone: Drone, sample_rate: SampleRate) -> List<Block> {
+fn restless_blocks(drone: Drone, sample_rate: SampleRate, pace: Pace) -> List<Block> {
   sizes: List<u8> = [128, 1, 128, 0, 37, 255]
   var blocks = List<Block>(), done = 0
   while done < sample_rate {
     size = sizes[blocks.size % sizes.size]
     blocks.push(Block {
-      shape: restless_mouth(done * 1000 / sample_rate),
+      shape: restless_mouth(done * 1000 / sample_rate, pace),
       drone,
       loudness: 1000,
       size,
@@ -120,7 +120,8 @@ const common_rates: List<SampleRate> = [8000, 44_100, 48_000, 96_000]
 
 test "a gliding mouth gives the plain voice's samples, over every drone and at each common rate" {
   sample_rate = common_rates[each(0..common_rates.size)]
-  expect_plain_voice(restless_blocks(Drone.all[each(0..Drone.all.size)], sample_rate), sample_rate)
+  drone = Drone.all[each(0..Drone.all.size)]
+  expect_plain_voice(restless_blocks(drone, sample_rate, :unhurried), sample_rate)
 }
 
 // This needs no model. Every sine rises through zero as the drone's cycle begins, however loud it
@@ -130,7 +131,9 @@ test "while the mouth glides, each cycle of the drone begins on time, to within 
     each((Drone.a2, 110.0), (Drone.b2, 123.47), (Drone.c3, 130.81), (Drone.d3, 146.83))
   sample_rate: SampleRate = each(44_100, 48_000, 96_000)
   var synth = Synth(sample_rate), samples = List<F64>()
-  for block in restless_blocks(drone, sample_rate) {
+
+  // The shortest note's glide is the fastest that the page ever makes.
+  for block in restless_blocks(drone, sample_rate, each(Pace.unhurried, Pace.note(30))) {
     synth.aim(Spectrum.of_mouth(block.shape, drone), 1.0)
     samples.append(render(edit synth, block.size))
   }
