@@ -195,3 +195,12 @@ test "a quick repeat is still marked by a flick, and is back by half of its leng
   wait(30ms)
   expect sliders(tab) == ["840", "1000", "400"]
 }
+
+test "pressing the drone that's already chosen doesn't slow a quick note" {
+  tab = open_tab("/?tune=6.500-12.100-6.500")
+  tab.click("Hear it")
+  wait(510ms)
+  tab.click("C3")
+  wait(89ms)
+  expect multiple_shown(tab) == "×12"
+}
