@@ -62,8 +62,9 @@ pub fn toggle_drone() { @is_holding_drone = not @is_holding_drone }
 // The tongue moves with the drone, so that the whistle stays on the same overtone if it can.
 pub fn set_drone(to: Drone) {
   if @aim is none and @lead is not :hand(_) { @aim = Voicing.of_mouth(@shape, @drone) }
-  @drone = to
   linger()
+  if to == @drone { return }
+  @drone = to
   if @aim?.mouth_over(to) is some(refitted) { glide_to(refitted, :unhurried) }
 }
 
