@@ -23,3 +23,16 @@ pub fn number_in(tab: BrowserTab, selector: Str, attribute: Str) -> F64 {
   text = tab.attribute(css(selector), attribute) else panic("the attribute is missing")
   text.to_float() else panic("the attribute isn't a number")
 }
+
+pub fn drone_shown(tab: BrowserTab) -> Text { tab.texts(css("#drone .note"))[0] }
+
+// The frequency that's named, such as "587.32 Hz", or else a hint.
+pub fn hertz_shown(tab: BrowserTab) -> Text { tab.texts(css("#whistle dd"))[1].cut(',').0 }
+
+pub fn struck_out(tab: BrowserTab) -> Text { tab.texts(css(".unreachable")).join(" ") }
+
+// Presses Copy link, and gives the address to open it at.
+pub fn copied_link(tab: BrowserTab) -> Text {
+  tab.click("Copy link")
+  "/?{(tab.copied() else "").cut('?').1 else ""}"
+}

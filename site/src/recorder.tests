@@ -1,5 +1,5 @@
 import test_tabs { BrowserTab, css, open_tab, wait }
-import ./helpers { multiple_shown, sliders }
+import ./helpers { copied_link, drone_shown, hertz_shown, multiple_shown, sliders, struck_out }
 
 with test_tabs
 
@@ -90,4 +90,31 @@ test "Undo brings back a tune that another tab recorded while this one was froze
   record(tab, ["j"])
   tab.click("Undo")
   expect roll(tab) == "9"
+}
+
+test "a recording keeps its drone, whichever is chosen afterward" {
+  set_time_limit(120s)
+  tab = open_tab("/")
+  for button in ["D3", "Record", "Sing overtone 4", "Sing overtone 5", "Sing overtone 6"] {
+    tab.click(button)
+    wait(200ms)
+  }
+
+  tab.click("Finish")
+  tab.reload()
+  expect drone_shown(tab) == "C3"
+  tab.click("Yours")
+  expect drone_shown(tab) == "D3" and struck_out(tab) == ""
+  tab.click("Play")
+  wait(190ms)
+  expect multiple_shown(tab) == "×4" and hertz_shown(tab) == "587.32 Hz"
+  expect copied_link(tab) == "/?tune=4.200-5.200-6.1000&drone=D3"
+
+  for button in ["Stop", "A2", "Repeat", "Play"] { tab.click(button) }
+  wait(1500ms)
+  expect drone_shown(tab) == "A2" and struck_out(tab) == "4 5"
+  expect copied_link(tab) == "/?tune=4.200-5.200-6.1000&drone=A2"
+  tab.reload()
+  tab.click("Yours")
+  expect drone_shown(tab) == "D3"
 }
