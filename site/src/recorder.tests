@@ -118,3 +118,46 @@ test "a recording keeps its drone, whichever is chosen afterward" {
   tab.click("Yours")
   expect drone_shown(tab) == "D3"
 }
+
+// The frequency of each note of the tune that has just begun, whose notes are 200 ms long.
+fn pitches_played(tab: BrowserTab) -> List<Text> {
+  tab.set_frame_rate(20)
+  var heard = List<Text>()
+  for _ in 0..tab.count(css(".roll li")) {
+    wait(199ms)
+    heard.push(hertz_shown(tab))
+    wait(1ms)
+  }
+
+  heard
+}
+
+test "a tune comes back at the pitches that were played, over any drone and by every way back" {
+  set_time_limit(120s)
+  (drone, other) = each(("A2", "D3"), ("B2", "A2"), ("C3", "B2"), ("D3", "C3"))
+  tab = open_tab("/")
+  tab.set_frame_rate(20)
+  for button in [other, "Record", drone] { tab.click(button) }
+  golden = tab.texts(css(".numbers button"))
+  var played = List<Text>()
+  for overtone in [golden[0], golden[4], golden[golden.size - 1]] {
+    tab.click("Sing overtone {overtone}")
+    wait(200ms)
+    played.push(hertz_shown(tab))
+  }
+
+  tab.click("Finish")
+  friend = open_tab(copied_link(tab), browser: "friend")
+  ways_back: List<(BrowserTab, List<Str>)> = [
+    (friend, ["Play"]),
+    (friend, ["Stop", other, "Hear it"]),
+    (friend, ["Stop", other, "Sent to you", "Play"]),
+    (tab, [other, "Yours", "Play"]),
+    (tab, ["Stop", other, "Record", "Sing overtone 8", "Finish", "Undo", "Yours", "Play"]),
+    (open_tab("/"), [other, "Play", "Yours"]),
+  ]
+  for (listener, buttons) in ways_back {
+    for button in buttons { listener.click(button) }
+    expect pitches_played(listener) == played
+  }
+}
