@@ -1,5 +1,6 @@
 // The drone, its overtones, and the names of notes. Frequencies are whole hundredths of a hertz, so
 // that a multiple of one is exact.
+import json { Json }
 
 pub type Centihertz = Int where 1 <= it <= 1_000_000
 
@@ -9,6 +10,8 @@ pub table Drone | label: Str | centihertz: Centihertz {
   c3            | "C3"       | 13081
   d3            | "D3"       | 14683
 }
+
+Drone is Json
 
 // An overtone is known by its multiple of the drone. Those under this range blend into the drone,
 // and nobody hears them as a second note.

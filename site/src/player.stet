@@ -10,7 +10,7 @@ import ./tune { Tune }
 pub type Choice = song(Song) | recorded | linked
 
 live link_text = router.query("tune")
-pub live linked = Tune.parse(@link_text else "")
+pub live linked = Tune.from_link(@link_text else "", router.query("drone"))
 pub live is_link_damaged = @link_text is not none and @linked is none
 
 pub var choice: Choice = if @linked is none { :song(:steppe) } else { :linked }
@@ -26,7 +26,11 @@ pub live chosen = match @choice {
 pub live is_playing = singer.lead == :tune
 pub live current_note: Int? = if @is_playing { @position } else { none }
 
-pub fn choose(to: Choice) { @choice = to }
+// Setting a drone sounds it, so one that's chosen already is left alone.
+pub fn choose(to: Choice) {
+  @choice = to
+  if @chosen.drone is some(own) and own != singer.drone { singer.set_drone(own) }
+}
 
 pub fn toggle_repeat() { @repeats = not @repeats }
 
@@ -35,7 +39,7 @@ pub fn toggle_play() {
 }
 
 pub fn play_linked() {
-  @choice = :linked
+  choose(:linked)
   singer.follow_tune()
 }
 
@@ -63,7 +67,8 @@ task play {
 pub action copy_link() {
   skip if running
 
-  link = "{window.location.origin}{window.location.pathname}?tune={@chosen.for_link()}"
+  query = "tune={@chosen.for_link()}&drone={singer.drone.label}"
+  link = "{window.location.origin}{window.location.pathname}?{query}"
   if await Clipboard.write(link) {
     toasts.show("Copied a link to this tune.")
   } else {

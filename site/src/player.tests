@@ -1,6 +1,6 @@
 import random
 import test_tabs { BrowserTab, css, open_tab, wait }
-import ./helpers { is_sounding, multiple_shown, sliders }
+import ./helpers { copied_link, drone_shown, is_sounding, multiple_shown, sliders, struck_out }
 
 with test_tabs
 
@@ -93,8 +93,7 @@ test "the roll draws longer notes wider, and higher ones higher" {
 
 test "a copied link plays the same tune for someone else" {
   tab = playing_taps()
-  tab.click("Copy link")
-  friend = open_tab("/?{(tab.copied() else "").cut('?').1 else ""}", browser: "friend")
+  friend = open_tab(copied_link(tab), browser: "friend")
   expect friend.texts(css(".roll li")) == tab.texts(css(".roll li"))
   friend.click("Ode to Joy")
   friend.click("Hear it")
@@ -120,11 +119,9 @@ test "a link plays a high overtone that its sender found by hand" {
   tab = open_tab("/")
   tab.type("Tongue forward", "1000")
   tab.type("Lips open", "470")
-  for button in ["Save to K", "Record", "Play K, overtone 18", "Finish", "Copy link"] {
-    tab.click(button)
-  }
+  for button in ["Save to K", "Record", "Play K, overtone 18", "Finish"] { tab.click(button) }
 
-  friend = open_tab("/?{(tab.copied() else "").cut('?').1 else ""}", browser: "friend")
+  friend = open_tab(copied_link(tab), browser: "friend")
   friend.click("Hear it")
   wait(400ms)
   expect multiple_shown(friend) == "×18"
@@ -203,4 +200,38 @@ test "pressing the drone that's already chosen doesn't slow a quick note" {
   tab.click("C3")
   wait(89ms)
   expect multiple_shown(tab) == "×12"
+}
+
+test "a link opens silently over its drone, which Hear it brings back and a song leaves alone" {
+  tab = open_tab("/?tune=4.500-5.500&drone=D3")
+  expect drone_shown(tab) == "D3" and struck_out(tab) == ""
+  expect multiple_shown(tab) == "×8" and not is_sounding(tab)
+  tab.click("B2")
+  expect drone_shown(tab) == "B2"
+  tab.click("Hear it")
+  wait(400ms)
+  expect drone_shown(tab) == "D3" and multiple_shown(tab) == "×4"
+  tab.click("Taps")
+  expect drone_shown(tab) == "D3" and copied_link(tab).ends_with("-8.2040&drone=D3")
+}
+
+test "a link with an unknown drone is damaged, and a drone without a tune is ignored" {
+  (query, is_damaged) = each(
+    ("tune=8.500&drone=E3", true),
+    ("tune=8.500&drone=", true),
+    ("tune=8.500&drone", true),
+    ("tune=8&drone=D3", true),
+    ("drone=D3", false),
+    ("drone=E3", false),
+  )
+  tab = open_tab("/?{query}")
+  expect tab.is_visible("The tune in this link is damaged, and can't be played.") == is_damaged
+  expect drone_shown(tab) == "C3" and not tab.is_visible("Hear it")
+}
+
+test "an old link has no drone, and leaves the chosen one alone" {
+  tab = open_tab("/?tune=4.500-5.500")
+  expect drone_shown(tab) == "C3" and struck_out(tab) == "4"
+  for button in ["A2", "Hear it", "Sent to you"] { tab.click(button) }
+  expect drone_shown(tab) == "A2"
 }

@@ -27,7 +27,7 @@ pub fn hear(voicing: Voicing) {
 }
 
 pub fn finish() {
-  played = (@recording.take() else return).tune()
+  played = (@recording.take() else return).tune(singer.drone)
   if played.notes.is_empty() {
     toasts.show("Nothing was played, so nothing was kept.")
   } else {

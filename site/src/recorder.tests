@@ -1,5 +1,7 @@
-import test_tabs { BrowserTab, css, open_tab, wait }
-import ./helpers { copied_link, drone_shown, hertz_shown, multiple_shown, sliders, struck_out }
+import test_tabs { BrowserTab, css, open_blank_tab, open_tab, wait }
+import ./helpers {
+  copied_link, drone_shown, hertz_shown, is_sounding, multiple_shown, sliders, struck_out,
+}
 
 with test_tabs
 
@@ -160,4 +162,41 @@ test "a tune comes back at the pitches that were played, over any drone and by e
     for button in buttons { listener.click(button) }
     expect pitches_played(listener) == played
   }
+}
+
+test "a recording that was stored without a drone has all its notes, and leaves the drone alone" {
+  tab = open_blank_tab()
+  notes = [
+    `{"voicing":{"overtone":9},"milliseconds":500}`,
+    `{"voicing":{"overtone":13,"shape":{"reach":570,"lift":1000,"lips":1000}},"milliseconds":1000}`,
+  ]
+  tab.store(:local, "tune", `{"notes":[` + notes.join(",") + "]}")
+  tab.visit("/")
+  tab.click("A2")
+  tab.click("Yours")
+  expect roll(tab) == "9 13" and drone_shown(tab) == "A2"
+}
+
+test "Undo brings back a recording's drone for when it's next chosen, even if the notes are the same" {
+  tab = open_tab("/")
+  for drone in ["D3", "A2"] {
+    tab.click(drone)
+    record(tab, ["d"])
+  }
+
+  tab.click("Undo")
+  expect drone_shown(tab) == "A2"
+  tab.click("Yours")
+  expect drone_shown(tab) == "D3"
+}
+
+test "a recording takes the drone that it's finished over, and finishing it makes no sound" {
+  tab = open_tab("/")
+  for button in ["D3", "Record", "Sing overtone 8", "B2"] { tab.click(button) }
+  wait(1s)
+  tab.click("Finish")
+  expect not is_sounding(tab)
+  tab.click("A2")
+  tab.click("Yours")
+  expect drone_shown(tab) == "B2"
 }

@@ -5,6 +5,7 @@ import ./glide { Glide, Pace }
 import ./keys { Voicing }
 import ./mouth { Mouth }
 import ./pitch { Drone, Overtone }
+import ./player
 import ./recorder
 import ./spectrum { Spectrum }
 
@@ -14,9 +15,11 @@ pub data Grip { pointer: Int, part: Part, offset: Point }
 // One thing at a time moves the mouth, and the latest to ask takes it over.
 pub type Lead = nobody | hand(Grip) | keys | tune
 
-pub var shape = Mouth { reach: 570, lift: 1000, lips: 400 }
+const opening = Voicing { overtone: 8, shape: Mouth { reach: 570, lift: 1000, lips: 400 } }
+
+pub var drone: Drone = player.linked?.drone else :c3
+pub var shape = opening.mouth_over(@drone) else panic("×8 is in reach over every drone")
 pub var lead = Lead.nobody
-pub var drone = Drone.c3
 pub var is_holding_drone = false
 
 // The note that the mouth last set out for, until it's moved by hand. In mid-glide, the mouth

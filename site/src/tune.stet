@@ -1,7 +1,7 @@
 // A tune is a row of mouths, each held for a while. The drone runs under all of them.
 import json { Json }
 import ./keys { Voicing }
-import ./pitch { Overtone }
+import ./pitch { Drone, Overtone }
 
 const shortest_note = 30
 const longest_note = 4000
@@ -13,7 +13,8 @@ pub const most_notes = 200
 pub data Note { voicing: Voicing, milliseconds: Milliseconds }
 Note is Json
 
-pub data Tune { notes: List<Note> = [] } where notes.size <= most_notes
+// The songs have no drone of their own, and nor do older links and recordings.
+pub data Tune { notes: List<Note> = [], drone: Drone? = none } where notes.size <= most_notes
 Tune is Json
 
 pub fn Tune.milliseconds(self) -> Int { @notes.sum(note => note.milliseconds) }
@@ -29,6 +30,15 @@ pub fn Tune.parse(text: Str, beat: Int = 1) -> Tune? {
   for word in text.split('-') { notes.push(try parse_note(word, beat)) }
   if notes.size > most_notes { return none }
   Tune { notes }
+}
+
+// A link may name a drone too, by its label. One that names anything else is damaged.
+pub fn Tune.from_link(notes: Str, label: Str?) -> Tune? {
+  claim if result is some(sent) { sent.drone?.label == label }
+
+  bare = try Tune.parse(notes)
+  wanted = label else return bare
+  Tune { ..bare, drone: try Drone.all.first_where(drone => drone.label == wanted) }
 }
 
 fn parse_note(word: Str, beat: Int) -> Note? {
@@ -66,7 +76,8 @@ pub fn Recording.add(edit self, voicing: Voicing, at: Int) {
 const closing_note = 1000
 
 // Each note lasts until the next one begins.
-pub fn Recording.tune(self) -> Tune {
+pub fn Recording.tune(self, drone: Drone) -> Tune {
+  claim result.drone == drone
   claim result.notes.size == @presses.size
   claim every i in 0..@presses.size { result.notes[i].voicing == @presses[i].voicing }
   claim every i in 0..@presses.size - 1 {
@@ -84,5 +95,5 @@ pub fn Recording.tune(self) -> Tune {
     })
   }
 
-  Tune { notes }
+  Tune { notes, drone }
 }

@@ -1,11 +1,11 @@
 test "a recording starts at its first note, and cuts a long pause short" {
   var recording = Recording()
-  expect recording.tune() == Tune {}
+  expect recording.tune(:d3) == Tune { drone: :d3 }
   recording.add(Voicing { overtone: 8 }, 5000)
   recording.add(Voicing { overtone: 9 }, 5250)
   recording.add(Voicing { overtone: 10 }, 5251)
   recording.add(Voicing { overtone: 12 }, 60_000)
-  expect recording.tune().for_link() == "8.250-9.30-10.4000-12.1000"
+  expect recording.tune(:d3).for_link() == "8.250-9.30-10.4000-12.1000"
 }
 
 test "a link gives back the overtones and the rhythm" (tune: Tune) {
@@ -22,4 +22,11 @@ test "a damaged link is refused" {
 test "a link may have 200 notes, and no more" {
   expect Tune.parse("8.100-".repeat(199) + "8.100")?.milliseconds() == 20_000
   expect Tune.parse("8.100-".repeat(200) + "8.100") is none
+}
+
+test "a link's drone is one of the four, or is left out" (drone: Drone) {
+  expect Tune.from_link("8.500", drone.label)?.drone == drone
+  expect Tune.from_link("8.500", none) == Tune.parse("8.500")
+  expect Tune.from_link("8.29", drone.label) is none
+  for label in ["", "E3", "d3", "D3 ", "D"] { expect Tune.from_link("8.500", label) is none }
 }

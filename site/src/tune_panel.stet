@@ -26,7 +26,7 @@ pub view LinkNotice() {
 
 pub view TunePanel() {
   live is_recording = recorder.recording is not none
-  live shown = recorder.recording?.tune() else player.chosen
+  live shown = recorder.recording?.tune(singer.drone) else player.chosen
 
   <section>
     <div class="heading">
