@@ -1,4 +1,4 @@
-import test_tabs { css, open_tab }
+import test_tabs { BrowserTab, css, open_tab }
 import ./helpers { whistle_shown }
 
 with test_tabs
@@ -22,5 +22,26 @@ test "a mouth that doesn't whistle is told what to change" {
   )
   tab = open_tab("/")
   tab.type(slider, amount)
+  expect tab.texts(css("#whistle dd")) == ["None yet", hint]
+}
+
+const nearly = "Nearly. Slide the tongue a hair either way."
+const further = "Slide the tongue further along the roof."
+
+fn shape_mouth(tab: BrowserTab, shape: Mouth) {
+  tab.type("Tongue forward", "{shape.reach}")
+  tab.type("Tongue up", "{shape.lift}")
+  tab.type("Lips open", "{shape.lips}")
+}
+
+test "a tongue that's far from any whistle isn't told that it's nearly there" {
+  (drone, shape, hint) = each(
+    ("C3", Mouth { reach: 0, lift: 900, lips: 400 }, further),
+    ("A2", Mouth { reach: 225, lift: 1000, lips: 285 }, further),
+    ("A2", Mouth { reach: 0, lift: 1000, lips: 400 }, nearly),
+  )
+  tab = open_tab("/")
+  tab.click(drone)
+  shape_mouth(tab, shape)
   expect tab.texts(css("#whistle dd")) == ["None yet", hint]
 }
