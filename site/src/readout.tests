@@ -1,5 +1,6 @@
-import test_tabs { BrowserTab, css, open_tab }
-import ./helpers { whistle_shown }
+import random
+import test_tabs { BrowserTab, css, open_tab, wait }
+import ./helpers { pull, whistle_shown }
 
 with test_tabs
 
@@ -44,4 +45,30 @@ test "a tongue that's far from any whistle isn't told that it's nearly there" {
   tab.click(drone)
   shape_mouth(tab, shape)
   expect tab.texts(css("#whistle dd")) == ["None yet", hint]
+}
+
+test "a mouth is told that it's nearly there just when letting go of its tongue finds a whistle" {
+  set_time_limit(120s)
+  drone = each(0..4)
+  tab = open_tab("/")
+  tab.set_frame_rate(5)
+  tab.click(["A2", "B2", "C3", "D3"][drone])
+  var chance = random.new(drone), hints = Set<Text>()
+  for _ in 0..20 {
+    // These are the mouths that get none of the other hints.
+    shape_mouth(tab, Mouth {
+      reach: 5 * chance.below(181),
+      lift: 900 + 5 * chance.below(21),
+      lips: 250 + 5 * chance.below(71),
+    })
+
+    ["None yet", hint] = tab.texts(css("#whistle dd")) else continue
+    pull(tab, (84.0, 22.0), (84.0, 22.0))
+    tab.pointer_up()
+    wait(400ms)
+    expect hint == if whistle_shown(tab) == "None yet" { further } else { nearly }
+    _ = hints.add(hint)
+  }
+
+  expect hints.size == 2
 }
