@@ -40,23 +40,35 @@ spec fn is_slid(shape: Mouth, from: Mouth, distance: Int) -> Bool {
     and (shape.reach - from.reach).abs() <= distance
 }
 
+// The tongue whistles at `reach`, which is a whole number of 0.2 mm steps away, within `distance`.
+spec fn is_find(reach: Amount, from: Mouth, drone: Drone, distance: Int) -> Bool {
+  (reach - from.reach).abs() <= distance
+    and (reach - from.reach) % 5 == 0
+    and Spectrum.of_mouth(Mouth { ..from, reach }, drone).whistle() is not none
+}
+
 // Tries the tongue up to `distance` each way from where it is, and keeps the mouths that whistle.
 fn slide_tongue(from: Mouth, drone: Drone, distance: Amount) -> List<Attempt> {
+  proved require distance % reach_step == 0
   claim every tried in result {
-    tried.drone == drone and is_slid(tried.shape, from, distance)
+    tried.drone == drone
+      and is_slid(tried.shape, from, distance)
+      and is_find(tried.shape.reach, from, drone, distance)
   }
 
-  spec is_start_heard =
-    distance % reach_step == 0 and Spectrum.of_mouth(from, drone).whistle() is not none
-  claim if is_start_heard {
-    any tried in result { tried.shape == from }
+  claim every reach: Amount {
+    if is_find(reach, from, drone, distance) {
+      any tried in result { tried.shape.reach == reach }
+    }
   }
 
   var heard = List<Attempt>()
   for shift in -distance..=distance by reach_step {
-    // Once the tongue has passed its starting place, that has been tried.
-    invariant if shift > 0 and is_start_heard {
-      any tried in heard { tried.shape == from }
+    // Nothing that the tongue has passed has been missed.
+    invariant every reach: Amount {
+      if reach < from.reach + shift and is_find(reach, from, drone, distance) {
+        any tried in heard { tried.shape.reach == reach }
+      }
     }
 
     shape = Mouth { ..from, reach: Amount.of(from.reach + shift) else continue }
@@ -110,7 +122,30 @@ pub fn settle(shape: Mouth, drone: Drone) -> Mouth {
     Spectrum.of_mouth(result, drone).whistle()?.overtone == found.overtone
   }
 
+  claim (Spectrum.of_mouth(result, drone).whistle() is not none)
+    == any reach: Amount { is_find(reach, shape, drone, settling_reach) }
+
   heard = slide_tongue(shape, drone, settling_reach)
   nearest = heard.min_by(it => (it.shape.reach - shape.reach).abs()) else return shape
   (clearest(heard, nearest.overtone) else nearest).shape
+}
+
+// Whether `settle` would end on an overtone. This is asked on every frame of a drag or a glide, so
+// it looks at the nearest places first, and stops at any that whistles.
+pub fn would_settle(shape: Mouth, drone: Drone) -> Bool {
+  claim result == (Spectrum.of_mouth(settle(shape, drone), drone).whistle() is not none)
+
+  for distance in 0..=settling_reach by reach_step {
+    invariant every reach: Amount { not is_find(reach, shape, drone, distance - reach_step) }
+
+    if whistles_at(shape, distance, drone) { return true }
+    if distance > 0 and whistles_at(shape, -distance, drone) { return true }
+  }
+
+  false
+}
+
+fn whistles_at(from: Mouth, shift: Int, drone: Drone) -> Bool {
+  reach = Amount.of(from.reach + shift) else return false
+  spectrum.whistles(Mouth { ..from, reach }, drone)
 }

@@ -1,6 +1,7 @@
 // Names the two notes, or says why there's only one.
+import ./ear
 import ./mouth { Mouth }
-import ./pitch { Centihertz, nearest_piano_note }
+import ./pitch { Centihertz, Drone, nearest_piano_note }
 import ./singer
 import ./spectrum { Whistle, decibel }
 
@@ -19,7 +20,7 @@ pub view Readout() {
         <dd class="note">
           if singer.shape.is_closed() { "Muffled" } else { "None yet" }
         </dd>
-        <dd>{advice(singer.shape)}</dd>
+        <dd>{advice(singer.shape, singer.drone)}</dd>
       }
     </div>
   </dl>
@@ -40,11 +41,12 @@ fn tuning(cents: Int) -> Text {
   if cents > 5 { "{cents} cents sharp" } else if cents < -5 { "{-cents} cents flat" } else { "" }
 }
 
-fn advice(shape: Mouth) -> Text {
+fn advice(shape: Mouth, drone: Drone) -> Text {
   if shape.is_closed() { return "The lips are closed, so only a hum gets out." }
   if shape.lips < 250 { return "Open the lips a little." }
   if shape.lift < 900 { return "Press the tongue up to the roof of the mouth." }
   if shape.lips > 600 { return "Bring the lips closer together." }
   if shape.reach > 900 { return "Draw the tongue back a little." }
+  if not ear.would_settle(shape, drone) { return "Slide the tongue further along the roof." }
   "Nearly. Slide the tongue a hair either way."
 }

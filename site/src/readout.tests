@@ -72,3 +72,14 @@ test "a mouth is told that it's nearly there just when letting go of its tongue 
 
   expect hints.size == 2
 }
+
+test "the hint follows a tongue that's still being dragged, and a change of drone" {
+  tab = open_tab("/")
+  pull(tab, (84.0, 22.0), (86.2, 15.0))
+  expect tab.texts(css("#whistle dd")) == ["None yet", nearly]
+  tab.pointer_up()
+  shape_mouth(tab, Mouth { reach: 225, lift: 1000, lips: 285 })
+  expect tab.texts(css("#whistle dd")) == ["None yet", further]
+  tab.click("B2")
+  expect tab.texts(css("#whistle dd")) == ["None yet", nearly]
+}

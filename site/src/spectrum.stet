@@ -32,14 +32,36 @@ pub fn Spectrum.of_mouth(mouth: Mouth, drone: Drone) -> Spectrum {
   // No mouth is quieter than that hum, so none can take the drone out and leave a higher note.
   claim every i in 0..harmonic_count { result.levels[i] >= max(-120 - 100 * i, -900) }
 
-  widths = mouth.tube_widths()
-  var levels: [Level; harmonic_count] = [silence; harmonic_count]
-  for i in 0..harmonic_count {
-    by_air = if mouth.is_closed() { silence } else { through_lips(widths, drone, F64(i + 1)) }
-    levels[i] = max(by_air, through_cheeks(i + 1))
+  Spectrum.of_harmonics(mouth, drone, 1, harmonic_count)
+}
+
+// Only the overtones and their neighbors have a say in this, so the rest aren't worked out.
+pub fn whistles(mouth: Mouth, drone: Drone) -> Bool {
+  claim result == (Spectrum.of_mouth(mouth, drone).whistle() is not none)
+
+  part = Spectrum.of_harmonics(mouth, drone, lowest_overtone - 1, highest_overtone + 1)
+  spec whole = Spectrum.of_mouth(mouth, drone)
+  prove every i in 2..20 { part.levels[i] == whole.levels[i] }
+  prove every n in 4..=19 { is_clear(part.levels, n) == is_clear(whole.levels, n) }
+  part.whistle() is not none
+}
+
+// The harmonics outside this range are left silent.
+fn Spectrum.of_harmonics(mouth: Mouth, drone: Drone, first: Harmonic, last: Harmonic) -> Spectrum {
+  claim result.drone == drone
+  claim every i in first - 1..last {
+    result.levels[i] == level_of(mouth, mouth.tube_widths(), drone, i + 1)
   }
 
+  widths = mouth.tube_widths()
+  var levels: [Level; harmonic_count] = [silence; harmonic_count]
+  for i in first - 1..last { levels[i] = level_of(mouth, widths, drone, i + 1) }
   Spectrum { drone, levels }
+}
+
+fn level_of(mouth: Mouth, widths: [F64], drone: Drone, harmonic: Harmonic) -> Level {
+  by_air = if mouth.is_closed() { silence } else { through_lips(widths, drone, F64(harmonic)) }
+  max(by_air, through_cheeks(harmonic))
 }
 
 // The pressed voice of an overtone singer is bright, and loses little with each octave.

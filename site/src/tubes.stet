@@ -18,39 +18,47 @@ data Air { pressure: Phasor, flow: Phasor }
 
 // How many times stronger the flow is at the lips than at the vocal folds.
 pub fn gain(widths: [F64], hertz: F64) -> F64 {
-  at_folds = air_from_lips(widths, hertz).last() else return 0.0
-  1.0 / at_folds.flow.magnitude()
+  at_folds = flow_at_folds(widths, hertz, _ => {}) else return 0.0
+  1.0 / at_folds.magnitude()
 }
 
 // How hard the air presses in each tube, from the vocal folds to the lips, as a share of the most.
 pub fn standing_wave(widths: [F64], hertz: F64) -> List<F64> {
-  pressures = air_from_lips(widths, hertz).reversed().map(air => air.pressure.magnitude())
+  var pressures = List<F64>()
+  _ = flow_at_folds(widths, hertz, pressure => pressures.push(pressure.magnitude()))
+  pressures.reverse()
   most = pressures.max() else return List.filled(widths.size, 0.0)
   pressures.map(pressure => pressure / most)
 }
 
-// The air at the near end of each tube, lips first, when a flow of 1 leaves the lips. It's empty if
-// a tube is shut, since then no flow can leave.
-fn air_from_lips(widths: [F64], hertz: F64) -> List<Air> {
-  opening = widths.last() else return []
-  if widths.any(width => width <= 0.0) { return [] }
+// The flow at the vocal folds when a flow of 1 leaves the lips. It's none if a tube is shut, since
+// then no flow can leave. `visit` is given the pressure at the near end of each tube, lips first.
+fn flow_at_folds(widths: [F64], hertz: F64, visit: fn(Phasor)) -> Phasor? {
+  opening = try widths.last()
+  if widths.any(width => width <= 0.0) { return none }
 
   wavenumber = tau * hertz / speed_of_sound
   (sine, cosine) = ((wavenumber * tube_length).sin(), (wavenumber * tube_length).cos())
-  var air = air_outside(opening, wavenumber), found = List<Air>()
+  outside = air_outside(opening, wavenumber)
+
+  // This loop can run 600 times in a frame. The air is carried as plain numbers, since a browser
+  // would allocate a record for each tube.
+  var (pressure_real, pressure_imaginary) = (outside.pressure.real, outside.pressure.imaginary)
+  var (flow_real, flow_imaginary) = (outside.flow.real, outside.flow.imaginary)
   for tube, width in reverse widths {
+    pressure = Phasor { real: pressure_real, imaginary: pressure_imaginary }
+    flow = Phasor { real: flow_real, imaginary: flow_imaginary }
     loss = tube_length * (if tube < soft_tubes { soft_loss } else { hard_loss_by_width / width })
     kept = Phasor { real: cosine, imaginary: loss * sine }
     traded = Phasor { real: loss * cosine, imaginary: sine }
-    air = Air {
-      pressure: kept.times(air.pressure) + traded.times(air.flow) / area(width),
-      flow: kept.times(air.flow) + traded.times(air.pressure) * area(width),
-    }
-
-    found.push(air)
+    near_pressure = kept.times(pressure) + traded.times(flow) / area(width)
+    near_flow = kept.times(flow) + traded.times(pressure) * area(width)
+    visit(near_pressure)
+    (pressure_real, pressure_imaginary) = (near_pressure.real, near_pressure.imaginary)
+    (flow_real, flow_imaginary) = (near_flow.real, near_flow.imaginary)
   }
 
-  found
+  Phasor { real: flow_real, imaginary: flow_imaginary }
 }
 
 // The room pushes back on the air in the lips. A wider opening lets more sound escape.
