@@ -122,8 +122,10 @@ pub fn settle(shape: Mouth, drone: Drone) -> Mouth {
     Spectrum.of_mouth(result, drone).whistle()?.overtone == found.overtone
   }
 
+  // It does land, whenever there's an overtone within 3 mm. The figure is written out, so that a
+  // shorter `settling_reach` breaks this.
   claim (Spectrum.of_mouth(result, drone).whistle() is not none)
-    == any reach: Amount { is_find(reach, shape, drone, settling_reach) }
+    == any reach: Amount { is_find(reach, shape, drone, 75) }
 
   heard = slide_tongue(shape, drone, settling_reach)
   nearest = heard.min_by(it => (it.shape.reach - shape.reach).abs()) else return shape

@@ -23,6 +23,13 @@ test "settling slides the tongue a little, and never loses the overtone that was
   }
 }
 
+// This tongue first whistles at 204, and last at 829.
+test "a tongue settles from just 3 mm away on either side, and from no farther" {
+  (reach, settled) = each((129, 204), (128, 128), (904, 829), (905, 905))
+  shape = Mouth { reach, lift: 900, lips: 400 }
+  expect settle(shape, :c3).reach == settled and would_settle(shape, :c3) == (settled != reach)
+}
+
 test "a vowel is left as it is" {
   vowel = Mouth { reach: 333, lift: 100, lips: 900 }
   expect settle(vowel, :c3) == vowel

@@ -1,5 +1,5 @@
 import test_tabs { css, open_tab, wait }
-import ./helpers { multiple_shown, number_in, pull, sliders }
+import ./helpers { hertz_shown, multiple_shown, number_in, pull, sliders }
 
 with test_tabs
 
@@ -80,4 +80,21 @@ test "the tube over the tongue's crest is drawn 2.4 mm wide" {
   tab.type("Tongue forward", "550")
   expect tab.attribute(css("polygon:nth-of-type(31)"), "points")
     == "81.9,11.5 85,11.5 85,13.9 81.9,13.9"
+}
+
+test "a tongue that's pressed and let go settles on an overtone that's up to 3 mm off" {
+  (drone, reach, lift, settled, named) = each(
+    ("A2", "0", "1000", "75", "660.00 Hz"),
+    ("C3", "130", "900", "205", "784.86 Hz"),
+    ("C3", "900", "900", "825", "1569.72 Hz"),
+    ("C3", "0", "900", "0", "Slide the tongue further along the roof."),
+  )
+  tab = open_tab("/")
+  tab.click(drone)
+  tab.type("Tongue forward", reach)
+  tab.type("Tongue up", lift)
+  pull(tab, (84.0, 22.0), (84.0, 22.0))
+  tab.pointer_up()
+  wait(300ms)
+  expect sliders(tab) == [settled, lift, "400"] and hertz_shown(tab) == named
 }
