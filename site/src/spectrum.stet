@@ -40,6 +40,8 @@ pub fn whistles(mouth: Mouth, drone: Drone) -> Bool {
   claim result == (Spectrum.of_mouth(mouth, drone).whistle() is not none)
 
   part = Spectrum.of_harmonics(mouth, drone, lowest_overtone - 1, highest_overtone + 1)
+
+  // The two agree on every level that's looked at, and so on which overtones stand clear.
   spec whole = Spectrum.of_mouth(mouth, drone)
   prove every i in 2..20 { part.levels[i] == whole.levels[i] }
   prove every n in 4..=19 { is_clear(part.levels, n) == is_clear(whole.levels, n) }
