@@ -41,7 +41,7 @@ spec fn is_slid(shape: Mouth, from: Mouth, distance: Int) -> Bool {
 }
 
 // The tongue whistles at `reach`, which is a whole number of 0.2 mm steps away, within `distance`.
-spec fn is_find(reach: Amount, from: Mouth, drone: Drone, distance: Int) -> Bool {
+spec fn is_near_whistle(reach: Amount, from: Mouth, drone: Drone, distance: Int) -> Bool {
   (reach - from.reach).abs() <= distance
     and (reach - from.reach) % 5 == 0
     and Spectrum.of_mouth(Mouth { ..from, reach }, drone).whistle() is not none
@@ -53,11 +53,11 @@ fn slide_tongue(from: Mouth, drone: Drone, distance: Amount) -> List<Attempt> {
   claim every tried in result {
     tried.drone == drone
       and is_slid(tried.shape, from, distance)
-      and is_find(tried.shape.reach, from, drone, distance)
+      and is_near_whistle(tried.shape.reach, from, drone, distance)
   }
 
   claim every reach: Amount {
-    if is_find(reach, from, drone, distance) {
+    if is_near_whistle(reach, from, drone, distance) {
       any tried in result { tried.shape.reach == reach }
     }
   }
@@ -66,7 +66,7 @@ fn slide_tongue(from: Mouth, drone: Drone, distance: Amount) -> List<Attempt> {
   for shift in -distance..=distance by reach_step {
     // Nothing that the tongue has passed has been missed.
     invariant every reach: Amount {
-      if reach < from.reach + shift and is_find(reach, from, drone, distance) {
+      if reach < from.reach + shift and is_near_whistle(reach, from, drone, distance) {
         any tried in heard { tried.shape.reach == reach }
       }
     }
@@ -125,7 +125,7 @@ pub fn settle(shape: Mouth, drone: Drone) -> Mouth {
   // It does land, whenever there's an overtone within 3 mm. The figure is written out, so that a
   // shorter `settling_reach` breaks this.
   claim (Spectrum.of_mouth(result, drone).whistle() is not none)
-    == any reach: Amount { is_find(reach, shape, drone, 75) }
+    == any reach: Amount { is_near_whistle(reach, shape, drone, 75) }
 
   heard = slide_tongue(shape, drone, settling_reach)
   nearest = heard.min_by(it => (it.shape.reach - shape.reach).abs()) else return shape
@@ -138,7 +138,9 @@ pub fn would_settle(shape: Mouth, drone: Drone) -> Bool {
   claim result == (Spectrum.of_mouth(settle(shape, drone), drone).whistle() is not none)
 
   for distance in 0..=settling_reach by reach_step {
-    invariant every reach: Amount { not is_find(reach, shape, drone, distance - reach_step) }
+    invariant every reach: Amount {
+      not is_near_whistle(reach, shape, drone, distance - reach_step)
+    }
 
     if whistles_at(shape, distance, drone) { return true }
     if distance > 0 and whistles_at(shape, -distance, drone) { return true }
