@@ -82,10 +82,10 @@ fn blend(from: Amount, to: Amount, progress: Amount) -> Amount {
 // at 30 a second.
 pub proof fn quick_note_is_whistled(from: Mouth, note: Note, drone: Drone, time: Duration) {
   require note.milliseconds >= 100 and time.ms() >= note.milliseconds - 50
-  claim if note.voicing.mouth_over(drone) is some(to) {
+  claim if note.voicing is some(voicing) and voicing.mouth_over(drone) is some(to) {
     Spectrum.of_mouth(Glide { from, to, pace: :note(note.milliseconds) }.after(time), drone)
         .whistle()?.overtone
-      == note.voicing.overtone
+      == voicing.overtone
   }
 }
 

@@ -54,7 +54,8 @@ view KeyTile(which: Key) {
 // that has no count came from Enter or a screen reader, which send no pointer events.
 view Pad(which: Key, voicing: Voicing) {
   live shape = voicing.mouth_over(singer.drone)
-  live is_played_by_tune = singer.lead == :tune and singer.aim == voicing and @shape is not none
+  live is_played_by_tune =
+    singer.lead == :tune and singer.is_singing and singer.aim == voicing and @shape is not none
 
   <button
     class="plain pad"

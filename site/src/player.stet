@@ -35,12 +35,16 @@ pub fn choose(to: Choice) {
 pub fn toggle_repeat() { @repeats = not @repeats }
 
 pub fn toggle_play() {
-  if @is_playing { singer.rest() } else { singer.follow_tune() }
+  if @is_playing { singer.leave_tune() } else { start() }
 }
 
 pub fn play_linked() {
   choose(:linked)
-  singer.follow_tune()
+  if not @is_playing { start() }
+}
+
+fn start() {
+  singer.follow_tune(@chosen.notes.first()?.is_breath() == true)
 }
 
 // A key or a hand that takes over the mouth stops this too.
@@ -53,7 +57,12 @@ task play {
   while not @chosen.notes.is_empty() {
     for i, note in copy @chosen.notes {
       @position = i
-      _ = singer.sing(note.voicing, :note(note.milliseconds))
+      if note.voicing is some(voicing) {
+        _ = singer.sing(voicing, :note(note.milliseconds))
+      } else {
+        singer.breathe()
+      }
+
       due += Duration.from_ms(note.milliseconds)
       await sleep(due - Clock.monotonic())
     }
@@ -61,7 +70,7 @@ task play {
     if not @repeats { break }
   }
 
-  singer.rest()
+  singer.leave_tune()
 }
 
 pub action copy_link() {

@@ -41,7 +41,7 @@ test "at 30 frames a second, every note of a song is named before the next begin
   for i, note in song.tune().notes {
     wait(Duration.from_ms(note.milliseconds - 1))
     expect tab.count(css(".current:nth-child({i + 1})")) == 1
-    expect multiple_shown(tab) == "×{note.voicing.overtone}"
+    expect multiple_shown(tab) == "×{note.voicing?.overtone else panic("a song has no breaths")}"
     wait(1ms)
   }
 }
@@ -169,6 +169,7 @@ test "any note in reach that lasts 100 ms is named before the next, at 30 frames
 }
 
 test "a note's glide takes half of a short note, and its usual time in a long one" {
+  set_time_limit(120s)
   (length, half_of_glide) = each((120, 30ms), (500, 93ms))
   tab = open_tab("/?tune=6.500-12.{length}")
   tab.click("Hear it")
@@ -234,4 +235,108 @@ test "an old link has no drone, and leaves the chosen one alone" {
   expect drone_shown(tab) == "C3" and struck_out(tab) == "4"
   for button in ["A2", "Hear it", "Sent to you"] { tab.click(button) }
   expect drone_shown(tab) == "A2"
+}
+
+const with_breath = "/?tune=8.500-0.1000-8.500&drone=D3"
+
+fn playing(link: Str, frame_rate: Int = 10) -> BrowserTab {
+  tab = open_tab(link)
+  tab.set_frame_rate(frame_rate)
+  tab.click("Play")
+  tab
+}
+
+test "in a breath the voice stops, the mouth stays and the tune plays on, to a note with no flick" {
+  tab = playing(with_breath)
+  expect tab.texts(css(".roll li")) == ["8", "breath", "8"] and struck_out(tab) == ""
+  wait(499ms)
+  expect is_sounding(tab)
+  mouth = sliders(tab)
+  for time in [1ms, 999ms] {
+    wait(time)
+    expect not is_sounding(tab) and sliders(tab) == mouth and tab.is_visible("Stop")
+    expect tab.texts(css(".current")) == ["breath"] and drone_shown(tab) == "D3"
+    expect tab.count(css(".down")) == 0
+  }
+
+  wait(1ms)
+  expect is_sounding(tab) and sliders(tab) == mouth
+  wait(499ms)
+  expect tab.is_visible("Stop")
+  wait(1ms)
+  expect tab.is_visible("Play")
+}
+
+test "Stop, Record, Hear it and another drone make no sound in a breath" {
+  set_time_limit(120s)
+  tab = playing(with_breath)
+  wait(1s)
+  (button, plays_on) = each(("Stop", false), ("Record", false), ("Hear it", true), ("C3", true))
+  tab.click(button)
+  expect not is_sounding(tab) and tab.is_visible("Stop") == plays_on
+  wait(500ms)
+  expect is_sounding(tab) == plays_on
+}
+
+test "a key, a golden number or a slider takes over in a breath, and sounds" {
+  tab = playing(with_breath)
+  wait(1s)
+  match each(0..3) {
+    0 => tab.press("g")
+    1 => tab.click("Sing overtone 10")
+    else => tab.type("Lips open", "500")
+  }
+
+  expect is_sounding(tab) and tab.is_visible("Play")
+}
+
+test "with the drone held, the voice carries on through a breath, and a repeat has its flick" {
+  tab = playing(with_breath)
+  tab.click("Hold the drone")
+  for time in [500ms, 999ms] {
+    wait(time)
+    expect is_sounding(tab) and multiple_shown(tab) == "×8"
+  }
+
+  wait(1ms)
+  expect is_sounding(tab) and multiple_shown(tab) == "None"
+}
+
+test "the voice stays off through a struck-out note that follows a breath" {
+  tab = playing("/?tune=8.500-0.500-4.500-9.500")
+  for time in [500ms, 500ms, 499ms] {
+    wait(time)
+    expect not is_sounding(tab)
+  }
+
+  wait(1ms)
+  expect is_sounding(tab)
+}
+
+test "a tune may open and close with a breath, which leaves no voice to linger" {
+  tab = open_tab("/?tune=0.500-8.500-0.500")
+  tab.set_frame_rate(30)
+  tab.click("A2")
+  tab.click("Hear it")
+  for (time, sounds) in [
+    (0ms, false),
+    (499ms, false),
+    (1ms, true),
+    (500ms, false),
+    (500ms, false),
+  ] {
+    wait(time)
+    expect is_sounding(tab) == sounds
+  }
+
+  expect tab.is_visible("Play")
+}
+
+test "a quick note is named after a breath too" {
+  tab = playing("/?tune=5.100-0.30-19.100-0.30-19.100-0.500-5.100", frame_rate: 30)
+  for (breath, overtone) in [(0ms, 5), (30ms, 19), (30ms, 19), (500ms, 5)] {
+    wait(breath + 99ms)
+    expect multiple_shown(tab) == "×{overtone}" and is_sounding(tab)
+    wait(1ms)
+  }
 }

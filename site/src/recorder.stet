@@ -16,7 +16,7 @@ var began = Clock.monotonic()
 pub live has_unsaved_work = @slot.has_failed or @recording?.is_empty() == false
 
 pub fn start() {
-  if player.is_playing { singer.rest() }
+  singer.leave_tune()
   @began = Clock.monotonic()
   @recording = Recording()
 }

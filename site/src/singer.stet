@@ -22,13 +22,19 @@ pub var shape = opening.mouth_over(@drone) else panic("×8 is in reach over ever
 pub var lead = Lead.nobody
 pub var is_holding_drone = false
 
+// A tune stops the voice from a breath until the next note that's sung.
+var has_breathed = false
+live is_in_breath = @lead == :tune and @has_breathed
+
 // The note that the mouth last set out for, until it's moved by hand. In mid-glide, the mouth
 // itself may be whistling any other.
 pub var aim: Voicing? = none
 
 pub live sound = Spectrum.of_mouth(@shape, @drone)
 pub live whistle = @sound.whistle()
-pub live is_singing = @is_holding_drone or @lead != :nobody or linger.running
+
+pub live is_singing =
+  @is_holding_drone or (@lead != :nobody and not @is_in_breath) or linger.running
 
 // The voice carries on for a moment after it's let go, which joins one note to the next.
 action linger() {
@@ -44,7 +50,21 @@ pub fn rest() {
 
 pub fn follow_keys() { @lead = :keys }
 
-pub fn follow_tune() { @lead = :tune }
+// A tune that opens with a breath mustn't sound, even for an instant.
+pub fn follow_tune(opens_with_breath: Bool) {
+  @lead = :tune
+  @has_breathed = opens_with_breath
+}
+
+pub fn breathe() {
+  @has_breathed = true
+  linger.stop()
+}
+
+// In a breath, there's no voice to linger.
+pub fn leave_tune() {
+  if @is_in_breath { @lead = :nobody } else if @lead == :tune { rest() }
+}
 
 pub fn hush() {
   @lead = :nobody
@@ -65,7 +85,7 @@ pub fn toggle_drone() { @is_holding_drone = not @is_holding_drone }
 // The tongue moves with the drone, so that the whistle stays on the same overtone if it can.
 pub fn set_drone(to: Drone) {
   if @aim is none and @lead is not :hand(_) { @aim = Voicing.of_mouth(@shape, @drone) }
-  linger()
+  if not @is_in_breath { linger() }
   if to == @drone { return }
   @drone = to
   if @aim?.mouth_over(to) is some(refitted) { glide_to(refitted, :unhurried) }
@@ -99,6 +119,7 @@ pub fn sing(voicing: Voicing, pace: Pace) -> Bool {
   if @is_singing and @aim?.overtone == voicing.overtone { @shape = glide.flicked(@shape, to) }
   glide_to(to, pace)
   @aim = voicing
+  @has_breathed = false
   recorder.hear(voicing)
   true
 }

@@ -23,6 +23,6 @@ pub fn Song.tune(self) -> Tune {
 
 test "every song can be played on the starting keys" {
   for song in Song.all {
-    expect song.tune().notes.all(note => note.voicing.overtone is 6..=12)
+    expect song.tune().notes.all(note => note.voicing?.overtone is some(6..=12))
   }
 }

@@ -8,7 +8,7 @@ import ./tune { Note }
 const shortest_whistle = 50
 
 fn mouth_of(note: Note, drone: Drone) -> Mouth {
-  note.voicing.mouth_over(drone) else panic("a song's notes are all in reach")
+  note.voicing?.mouth_over(drone) else panic("a song's notes are all in reach")
 }
 
 test "every note of a song reaches its mouth, and whistles for at least its last 50 ms" {
@@ -23,7 +23,7 @@ test "every note of a song reaches its mouth, and whistles for at least its last
     move = Glide { from: start, to, pace: :note(note.milliseconds) }
     for time in note.milliseconds - shortest_whistle..note.milliseconds {
       sound = Spectrum.of_mouth(move.after(Duration.from_ms(time)), drone)
-      expect sound.whistle()?.overtone == note.voicing.overtone
+      expect sound.whistle()?.overtone == note.voicing?.overtone
     }
 
     from = move.after(Duration.from_ms(note.milliseconds))

@@ -1,4 +1,4 @@
-// A tune is a row of mouths, each held for a while. The drone runs under all of them.
+// A tune is a row of mouths, each held for a while over one drone, and of the breaths between them.
 import json { Json }
 import ./keys { Voicing }
 import ./pitch { Drone, Overtone }
@@ -7,11 +7,14 @@ const shortest_note = 30
 const longest_note = 4000
 pub type Milliseconds = Int where shortest_note <= it <= longest_note
 
-// This keeps a tune's link short enough to send.
+// This keeps a tune's link short enough to send. Breaths count too.
 pub const most_notes = 200
 
-pub data Note { voicing: Voicing, milliseconds: Milliseconds }
+// One that has no voicing is a breath.
+pub data Note { voicing: Voicing?, milliseconds: Milliseconds }
 Note is Json
+
+pub fn Note.is_breath(self) -> Bool { @voicing is none }
 
 // The songs have no drone of their own, and nor do older links and recordings.
 pub data Tune { notes: List<Note> = [], drone: Drone? = none } where notes.size <= most_notes
@@ -19,22 +22,31 @@ Tune is Json
 
 pub fn Tune.milliseconds(self) -> Int { @notes.sum(note => note.milliseconds) }
 
-// A link has each note's overtone and length, as in "8.400-9.250", and leaves out the mouths.
+// How many notes it has, apart from its breaths.
+pub fn Tune.sung_count(self) -> Int { @notes.count(note => not note.is_breath()) }
+
+// A link has each note's overtone and length, as in "8.400-9.250", and leaves out the mouths. A
+// breath has 0 for its overtone.
 pub fn Tune.for_link(self) -> Text {
-  @notes.map(note => "{note.voicing.overtone}.{note.milliseconds}").join("-")
+  @notes
+    .map(note => "{note.voicing.map(it => Int(it.overtone)) else 0}.{note.milliseconds}")
+    .join("-")
 }
 
 // Reads what `for_link` writes. Lengths are counted in beats of this many milliseconds.
 pub fn Tune.parse(text: Str, beat: Int = 1) -> Tune? {
   var notes = List<Note>()
   for word in text.split('-') { notes.push(try parse_note(word, beat)) }
-  if notes.size > most_notes { return none }
+  if notes.size > most_notes or notes.all(note => note.is_breath()) { return none }
   Tune { notes }
 }
 
 // A link may name a drone too, by its label. One that names anything else is damaged.
 pub fn Tune.from_link(notes: Str, label: Str?) -> Tune? {
   claim if result is some(sent) { sent.drone?.label == label }
+  claim if result is some(sent) {
+    any note in sent.notes { note.voicing is not none }
+  }
 
   bare = try Tune.parse(notes)
   wanted = label else return bare
@@ -43,11 +55,9 @@ pub fn Tune.from_link(notes: Str, label: Str?) -> Tune? {
 
 fn parse_note(word: Str, beat: Int) -> Note? {
   (overtone, some(beats)) = word.cut('.') else return none
-  length = try (try beats.to_int()).checked_mul(beat)
-  Note {
-    voicing: Voicing { overtone: try Overtone.of(try overtone.to_int()) },
-    milliseconds: try Milliseconds.of(length),
-  }
+  milliseconds = try Milliseconds.of(try (try beats.to_int()).checked_mul(beat))
+  if overtone == "0" { return Note { voicing: none, milliseconds } }
+  Note { voicing: Voicing { overtone: try Overtone.of(try overtone.to_int()) }, milliseconds }
 }
 
 // A key that was pressed, and when, in milliseconds since the recording began.

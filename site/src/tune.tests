@@ -9,9 +9,32 @@ test "a recording starts at its first note, and cuts a long pause short" {
 }
 
 test "a link gives back the overtones and the rhythm" (tune: Tune) {
-  plain =
-    tune.notes.map(note => Note { ..note, voicing: Voicing { overtone: note.voicing.overtone } })
-  expect (Tune.parse(tune.for_link()) else Tune {}).notes == plain
+  plain = tune.notes.map(note => Note {
+    ..note,
+    voicing: note.voicing.map(it => Voicing { overtone: it.overtone }),
+  })
+
+  sent = Tune.parse(tune.for_link())
+  if plain.any(note => note.voicing is not none) {
+    expect sent?.notes == plain
+  } else {
+    expect sent is none
+  }
+}
+
+test "a link may have a breath anywhere, but not only breaths" {
+  for link in ["0.30-8.500", "8.500-0.4000", "8.500-0.500-0.500-9.500"] {
+    expect Tune.parse(link)?.for_link() == link
+  }
+
+  for link in ["0.500", "0.500-0.500", "8.500-0.29", "8.500-0.4001", "8.500-1.500"] {
+    expect Tune.parse(link) is none
+  }
+}
+
+test "breaths count toward a link's 200" {
+  expect Tune.parse("8.100-0.100-".repeat(99) + "8.100-0.100")?.sung_count() == 100
+  expect Tune.parse("8.100-0.100-".repeat(100) + "8.100") is none
 }
 
 test "a damaged link is refused" {

@@ -28,9 +28,22 @@ li span {
   white-space: nowrap;
 }
 
+.breath {
+  position: absolute;
+  inset: -1.1rem 1px 0 0;
+  display: grid;
+  place-content: center;
+  overflow: hidden;
+  background: repeating-linear-gradient(135deg, #8fa9b840 0 2px, transparent 2px 7px);
+  color: #b9ccd6;
+  font-size: 0.66rem;
+}
+
 @container (max-width: 0.65rem) { li span { font-size: 0; } }
+@container (max-width: 2.4rem) { .breath { font-size: 0; } }
 
 .current span { border-color: var(--gleam); color: white; filter: drop-shadow(0 0 6px var(--gold)); }
+.current .breath { background-color: #8fa9b859; color: white; }
 .unreachable span { border-bottom-style: dotted; text-decoration: line-through; }
 
 @media (max-width: 48rem) {

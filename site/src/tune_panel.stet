@@ -82,9 +82,9 @@ view Pick(choice: Choice, title: Str) {
   <button aria-pressed={player.choice == choice} on.click={player.choose(choice)}>{title}</button>
 }
 
-// Each note is as wide as it's long, and as high as its overtone.
+// Each note is as wide as it's long, and as high as its overtone. A breath is a hatched gap.
 view Roll(shown: Tune) {
-  live overtones = shown.notes.map(note => Int(note.voicing.overtone))
+  live overtones = shown.notes.filter_map(note => note.voicing.map(it => Int(it.overtone)))
   live lowest = min(@overtones.min() else 6, 6)
   live highest = max(@overtones.max() else 12, 12)
 
@@ -92,12 +92,16 @@ view Roll(shown: Tune) {
     for i, note in shown.notes key i {
       <li
         class.current={player.current_note == i}
-        class.unreachable={note.voicing.mouth_over(singer.drone) is none}
+        class.unreachable={note.voicing is some(it) and it.mouth_over(singer.drone) is none}
         style.flex-grow={note.milliseconds}
       >
-        <span style.bottom="{(note.voicing.overtone - @lowest) * 100 / (@highest - @lowest)}%">
-          "{note.voicing.overtone}"
-        </span>
+        if note.voicing is some(voicing) {
+          <span style.bottom="{(voicing.overtone - @lowest) * 100 / (@highest - @lowest)}%">
+            "{voicing.overtone}"
+          </span>
+        } else {
+          <i class="breath">"breath"</i>
+        }
       </li>
     }
   </ol>
