@@ -105,7 +105,7 @@ test "leaving asks first just when it would lose work" {
   for effort in efforts {
     match effort {
       :record => if tab.is_visible("Record") { tab.click("Record") }
-      :finish => tab.press_in("Hold the drone", "escape")
+      :finish => tab.click("Finish")
       :play_note => tab.press("a")
       :save_key => tab.press("shift+k")
       :fill_storage => tab.set_storage_full(true)

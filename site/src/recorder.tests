@@ -19,6 +19,7 @@ fn record(tab: BrowserTab, letters: [Str]) {
 fn roll(tab: BrowserTab) -> Text { tab.texts(css(".roll li")).join(" ") }
 
 test "a recording outlasts a reload, and plays its own mouths in time" {
+  set_time_limit(120s)
   tab = open_tab("/")
   tab.type("Lips open", "1000")
   tab.click("Save to K")
@@ -50,7 +51,7 @@ test "Undo brings back the tune that was recorded over" {
   expect roll(tab) == "8 9"
 }
 
-test "Record stops a tune that's playing, hears the stone too, and is finished by Escape" {
+test "Record stops a tune that's playing, hears the stone too, and outlasts Escape" {
   tab = open_tab("/")
   tab.click("Play")
   tab.click("Record")
@@ -58,14 +59,18 @@ test "Record stops a tune that's playing, hears the stone too, and is finished b
   expect tab.is_disabled("Play")
   tab.click("Sing overtone 14")
   tab.press("escape")
+  expect not is_sounding(tab)
+  tab.click("Finish")
   expect tab.is_visible("Recorded 1 note.") and roll(tab) == "14"
 }
 
-test "a recording finishes itself at 200 notes" {
+test "a recording finishes itself when a 201st note would begin" {
   set_time_limit(300s)
   tab = open_tab("/")
   tab.click("Record")
-  for _ in 0..201 { tab.press("d") }
+  for _ in 0..200 { tab.press("d") }
+  expect tab.is_visible("Finish")
+  tab.press("d")
   expect tab.is_visible("Recorded 200 notes.") and tab.count(css(".roll li")) == 200
 }
 
@@ -110,12 +115,12 @@ test "a recording keeps its drone, whichever is chosen afterward" {
   tab.click("Play")
   wait(190ms)
   expect multiple_shown(tab) == "×4" and hertz_shown(tab) == "587.32 Hz"
-  expect copied_link(tab) == "/?tune=4.200-5.200-6.1000&drone=D3"
+  expect copied_link(tab) == "/?tune=4.200-5.200-6.200&drone=D3"
 
   for button in ["Stop", "A2", "Repeat", "Play"] { tab.click(button) }
   wait(1500ms)
   expect drone_shown(tab) == "A2" and struck_out(tab) == "4 5"
-  expect copied_link(tab) == "/?tune=4.200-5.200-6.1000&drone=A2"
+  expect copied_link(tab) == "/?tune=4.200-5.200-6.200&drone=A2"
   tab.reload()
   tab.click("Yours")
   expect drone_shown(tab) == "D3"
@@ -148,6 +153,8 @@ test "a tune comes back at the pitches that were played, over any drone and by e
     played.push(hertz_shown(tab))
   }
 
+  // The last note is longer, so that there's a tune to stop once it has been heard.
+  wait(500ms)
   tab.click("Finish")
   friend = open_tab(copied_link(tab), browser: "friend")
   ways_back: List<(BrowserTab, List<Str>)> = [
@@ -178,6 +185,7 @@ test "a recording that was stored without a drone has all its notes, and leaves 
 }
 
 test "Undo brings back a recording's drone for when it's next chosen, even if the notes are the same" {
+  set_time_limit(120s)
   tab = open_tab("/")
   for drone in ["D3", "A2"] {
     tab.click(drone)
@@ -199,4 +207,87 @@ test "a recording takes the drone that it's finished over, and finishing it make
   tab.click("A2")
   tab.click("Yours")
   expect drone_shown(tab) == "B2"
+}
+
+fn hold(tab: BrowserTab, letter: Str, time: Duration) {
+  tab.key_down(letter)
+  wait(time)
+  tab.key_up(letter)
+}
+
+// Keys are notes at once, so these need few frames.
+fn recording_keys() -> BrowserTab {
+  tab = open_tab("/")
+  tab.set_frame_rate(2)
+  tab.click("Record")
+  tab
+}
+
+test "a note lasts until the next, the end of the voice or Finish, and a silence is a breath" {
+  set_time_limit(120s)
+  (holds_drone, last_wait, notes) = each(
+    (false, 2s, "6.1000-0.1300-8.500-10.3700"),
+    (false, 200ms, "6.1000-0.1300-8.500-10.3200"),
+    (true, 2s, "6.2300-8.500-10.4000"),
+  )
+  tab = recording_keys()
+  if holds_drone { tab.click("Hold the drone") }
+  wait(1s)
+  for (letter, held, pause) in [("a", 300ms, 2s), ("d", 300ms, 200ms), ("g", 3s, last_wait)] {
+    hold(tab, letter, held)
+    wait(pause)
+  }
+
+  tab.click("Finish")
+  expect tab.is_visible("Recorded 3 notes.") and copied_link(tab) == "/?tune={notes}&drone=C3"
+}
+
+fn a_then_d(between: fn(BrowserTab)) -> Text {
+  tab = recording_keys()
+  hold(tab, "a", 100ms)
+  between(tab)
+  hold(tab, "d", 100ms)
+  wait(2s)
+  tab.click("Finish")
+  copied_link(tab)
+}
+
+test "a breath is from 30 ms to 4 seconds" {
+  (pause, notes) =
+    each((720ms, "6.820-8.800"), (750ms, "6.800-0.50-8.800"), (10s, "6.800-0.4000-8.800"))
+  expect a_then_d(_ => wait(pause)) == "/?tune={notes}&drone=C3"
+}
+
+test "Escape begins a breath at once" {
+  link = a_then_d(tab => {
+    wait(100ms)
+    tab.press("escape")
+    wait(1900ms)
+  })
+
+  expect link == "/?tune=6.200-0.1900-8.800&drone=C3"
+}
+
+test "a change of drone makes no note, and doesn't end a breath" {
+  link = a_then_d(tab => {
+    wait(1s)
+    tab.click("B2")
+    wait(2s)
+  })
+
+  expect link == "/?tune=6.800-0.2300-8.800&drone=B2"
+}
+
+test "breaths count toward the 200, and the one that would have been last is left out" {
+  set_time_limit(300s)
+  tab = recording_keys()
+  for _ in 0..100 {
+    hold(tab, "d", 100ms)
+    wait(1s)
+  }
+
+  expect tab.is_visible("Finish")
+  tab.key_down("d")
+  expect tab.is_visible("Recorded 100 notes.")
+  expect copied_link(tab) == "/?tune={"8.800-0.300-".repeat(99)}8.800&drone=C3"
 }

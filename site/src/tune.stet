@@ -3,9 +3,11 @@ import json { Json }
 import ./keys { Voicing }
 import ./pitch { Drone, Overtone }
 
-const shortest_note = 30
+pub const shortest_note = 30
 const longest_note = 4000
 pub type Milliseconds = Int where shortest_note <= it <= longest_note
+
+pub fn nearest_length(length: Int) -> Milliseconds { length.clamp(shortest_note, longest_note) }
 
 // This keeps a tune's link short enough to send. Breaths count too.
 pub const most_notes = 200
@@ -58,52 +60,4 @@ fn parse_note(word: Str, beat: Int) -> Note? {
   milliseconds = try Milliseconds.of(try (try beats.to_int()).checked_mul(beat))
   if overtone == "0" { return Note { voicing: none, milliseconds } }
   Note { voicing: Voicing { overtone: try Overtone.of(try overtone.to_int()) }, milliseconds }
-}
-
-// A key that was pressed, and when, in milliseconds since the recording began.
-data Press { voicing: Voicing, at: Int }
-
-pub type Recording { presses: List<Press> = [] }
-  claim @presses.size <= most_notes
-
-pub fn Recording.new() -> Recording { Recording {} }
-
-pub fn Recording.is_empty(self) -> Bool { @presses.is_empty() }
-
-pub fn Recording.is_full(self) -> Bool { @presses.size == most_notes }
-
-pub fn Recording.add(edit self, voicing: Voicing, at: Int) {
-  claim if old @presses.size < 200 {
-    @presses == old @presses + [Press { voicing, at }]
-  } else {
-    @presses == old @presses
-  }
-
-  if not @is_full() { @presses.push(Press { voicing, at }) }
-}
-
-// The last note has no next one to end it, and the time spent reaching for Stop isn't music.
-const closing_note = 1000
-
-// Each note lasts until the next one begins.
-pub fn Recording.tune(self, drone: Drone) -> Tune {
-  claim result.drone == drone
-  claim result.notes.size == @presses.size
-  claim every i in 0..@presses.size { result.notes[i].voicing == @presses[i].voicing }
-  claim every i in 0..@presses.size - 1 {
-    result.notes[i].milliseconds == min(max(@presses[i + 1].at - @presses[i].at, 30), 4000)
-  }
-
-  claim if result.notes.last() is some(last) { last.milliseconds == 1000 }
-
-  var notes = List<Note>()
-  for i, press in @presses {
-    length = if @presses.get(i + 1) is some(next) { next.at - press.at } else { closing_note }
-    notes.push(Note {
-      voicing: press.voicing,
-      milliseconds: length.clamp(shortest_note, longest_note),
-    })
-  }
-
-  Tune { notes, drone }
 }

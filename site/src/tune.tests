@@ -1,13 +1,3 @@
-test "a recording starts at its first note, and cuts a long pause short" {
-  var recording = Recording()
-  expect recording.tune(:d3) == Tune { drone: :d3 }
-  recording.add(Voicing { overtone: 8 }, 5000)
-  recording.add(Voicing { overtone: 9 }, 5250)
-  recording.add(Voicing { overtone: 10 }, 5251)
-  recording.add(Voicing { overtone: 12 }, 60_000)
-  expect recording.tune(:d3).for_link() == "8.250-9.30-10.4000-12.1000"
-}
-
 test "a link gives back the overtones and the rhythm" (tune: Tune) {
   plain = tune.notes.map(note => Note {
     ..note,

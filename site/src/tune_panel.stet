@@ -13,11 +13,7 @@ pub view LinkNotice() {
   } else if player.linked is not none {
     <p class="row">
       "Someone sent you a tune."
-      <button
-        class="play small"
-        disabled={recorder.recording is not none}
-        on.click={player.play_linked()}
-      >
+      <button class="play small" disabled={recorder.is_recording} on.click={player.play_linked()}>
         "Hear it"
       </button>
     </p>
@@ -25,8 +21,8 @@ pub view LinkNotice() {
 }
 
 pub view TunePanel() {
-  live is_recording = recorder.recording is not none
-  live shown = recorder.recording?.tune(singer.drone) else player.chosen
+  live is_recording = recorder.is_recording
+  live shown = recorder.so_far?.sketch(singer.drone) else player.chosen
 
   <section>
     <div class="heading">
