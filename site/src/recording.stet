@@ -90,6 +90,11 @@ pub fn Recording.stop_voice(edit self, at: Int) {
   if @earlier.size + 1 == most_notes { @is_full = true }
 }
 
+// The latest note goes on, after a stop that was too short for a breath.
+pub fn Recording.carry_on(edit self) {
+  if not @is_full and edit @latest is some(it) { it.stopped = none }
+}
+
 // The tune that's kept if the recording is finished at this time.
 pub fn Recording.tune(self, drone: Drone, at: Int) -> Tune {
   claim result.drone == drone
