@@ -1,14 +1,17 @@
 // Decides which of the things that are sung are notes. A press says so itself, but a hand passes
 // through overtones on its way, and only those that it stays on are meant.
 import ./keys { Voicing }
+import ./pitch { Drone }
 import ./recording { Recording }
+import ./tune { Tune }
 
 // What has just moved the mouth. A hand `takes_hold` of it or of a slider, and then `drags` it,
 // which includes the settling. It `drifts` in a key's glide, and with a change of drone.
 pub type Move = takes_hold | drags | drifts
 
-// After a move, `named` is the overtone that sounds, with its mouth.
-pub type Event = press(Voicing) | move(Move, named: Voicing?) | silence
+// After a move, `named` is the overtone that sounds, with its mouth. In `stillness`, only time has
+// passed.
+pub type Event = press(Voicing) | move(Move, named: Voicing?) | silence | stillness
 
 const long_enough = 150
 
@@ -45,7 +48,13 @@ pub fn Listener.hear(edit self, event: Event, at: Int) {
       @stretch = none
       @recording.stop_voice(at)
     }
+    :stillness => {}
   }
+}
+
+pub fn Listener.finish(take self, drone: Drone, at: Int) -> Tune {
+  @catch_up(at)
+  @recording.tune(drone, at)
 }
 
 fn Listener.stretch_began(self, how: Move, named: Voicing, at: Int) -> Int? {
@@ -70,7 +79,7 @@ fn Listener.follow_loss(edit self, how: Move, named: Voicing?, at: Int) {
 }
 
 // Makes a note of the stretch, if it's long enough by now.
-pub fn Listener.catch_up(edit self, now: Int) {
+fn Listener.catch_up(edit self, now: Int) {
   some(Stretch { voicing, since: some(since) }) = @stretch else return
   if now - since < long_enough { return }
   @stretch = Stretch { voicing, since: none }

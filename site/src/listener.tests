@@ -1,7 +1,7 @@
 import random
 import ./mouth { Amount, Mouth }
 import ./pitch { Overtone }
-import ./tune { Note, Tune }
+import ./tune { Note }
 
 fn named(overtone: Overtone, reach: Amount = 0) -> Voicing {
   Voicing { overtone, shape: Mouth { reach, lift: 1000, lips: 400 } }
@@ -15,8 +15,7 @@ const nothing = Event.move(:drags, none)
 fn notes_of(events: [(Int, Event)], end: Int) -> List<Note> {
   var listener = Listener()
   for (at, event) in events { listener.hear(event, at) }
-  listener.catch_up(end)
-  listener.recording.tune(:c3, end).notes
+  listener.finish(:c3, end).notes
 }
 
 fn link_of(events: [(Int, Event)]) -> Text { Tune { notes: notes_of(events, 2000) }.for_link() }
@@ -69,7 +68,7 @@ fn instants_of(events: [(Int, Event)], end: Int) -> List<Instant> {
   var instants = List<Instant>(), now = Instant { is_silent: true }
   for time in 0..end {
     now = match events.first_where(it => it.0 == time).map(it => it.1) {
-      none => Instant { ..now, press: none, move: none }
+      none | some(:stillness) => Instant { ..now, press: none, move: none }
       some(:press(voicing)) => Instant { press: voicing }
       some(:silence) => Instant { is_silent: true }
       some(:move(move, heard)) => {
@@ -149,11 +148,12 @@ test "a recording has just the notes and breaths that a plain model finds" (seed
   for _ in 0..chance.below(30) {
     voicing = named(8 + chance.below(2), reach: chance.below(1000))
     heard = if chance.below(4) == 0 { none } else { some(voicing) }
-    event: Event = match chance.below(10) {
+    event: Event = match chance.below(11) {
       0 => :press(voicing)
       1 | 2 => :silence
       3 => :move(:drifts, heard)
       4 | 5 => :move(:takes_hold, heard)
+      6 => :stillness
       else => :move(:drags, heard)
     }
 
@@ -168,9 +168,9 @@ test "a hand's note that would be the 201st ends the 200th where its stretch beg
   var listener = Listener()
   for i in 0..200 { listener.hear(drag(8 + i % 2), i * 200) }
   listener.hear(drag(12), 40_100)
-  listener.catch_up(40_249)
+  listener.hear(:stillness, 40_249)
   expect not listener.recording.is_full and listener.due() == 40_250
-  listener.catch_up(40_250)
+  listener.hear(:stillness, 40_250)
   expect listener.recording.is_full
   expect listener.recording.tune(:c3, 40_250).for_link()
     == "8.200-9.200-".repeat(99) + "8.200-9.300"

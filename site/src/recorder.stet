@@ -3,44 +3,62 @@ import storage
 import widgets/toasts
 import ./history
 import ./keys { Voicing }
+import ./listener { Event, Listener, Move }
 import ./player
-import ./recording { Recording }
 import ./singer
 import ./tune { Tune }
 
 live slot = storage.slot("tune", Tune {})
 pub live saved = @slot.value
 
-pub var so_far: Recording? = none
+var listening: Listener? = none
 var began = Clock.monotonic()
 
-pub live is_recording = @so_far is not none
+pub live so_far = @listening?.recording
+pub live is_recording = @listening is not none
 pub live has_unsaved_work = @slot.has_failed or @so_far?.is_empty() == false
 
 pub fn start() {
   singer.leave_tune()
   @began = Clock.monotonic()
-  @so_far = Recording()
+  @listening = Listener()
+  if singer.lead is :hand(_) { hear_move(:takes_hold) }
 }
 
 fn elapsed() -> Int { (Clock.monotonic() - @began).ms() }
 
-pub fn hear(voicing: Voicing) {
+pub fn hear(event: Event) {
   now = elapsed()
-  if edit @so_far is some(it) { it.begin_note(voicing, now) }
+  if edit @listening is some(it) { it.hear(event, now) }
   if @so_far?.is_full == true { finish() }
+}
+
+// A glide can go on after Escape has stopped the voice, and nobody hears that.
+pub fn hear_move(how: Move) {
+  if not (@is_recording and singer.is_singing) { return }
+  named = singer.whistle.map(it => Voicing { overtone: it.overtone, shape: singer.shape })
+  hear(:move(how, named))
 }
 
 task hear_silence {
   run while not singer.is_singing
 
-  now = elapsed()
-  if edit @so_far is some(it) { it.stop_voice(now) }
-  if @so_far?.is_full == true { finish() }
+  hear(:silence)
+}
+
+// A hand that keeps still sends no events, but its note has to be shown, and may fill the
+// recording.
+task hear_stillness {
+  restart on @listening?.due()
+
+  while @listening?.due() is some(due) {
+    await sleep(Duration.from_ms(due - elapsed()))
+    hear(:stillness)
+  }
 }
 
 pub fn finish() {
-  played = (@so_far.take() else return).tune(singer.drone, elapsed())
+  played = (@listening.take() else return).finish(singer.drone, elapsed())
   if played.notes.is_empty() {
     toasts.show("Nothing was played, so nothing was kept.")
   } else {

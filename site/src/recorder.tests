@@ -1,4 +1,6 @@
 import test_tabs { BrowserTab, css, open_blank_tab, open_tab, wait }
+import ./anatomy
+import ./mouth { Amount, Mouth }
 import ./helpers {
   copied_link, drone_shown, hertz_shown, is_sounding, multiple_shown, sliders, struck_out,
 }
@@ -290,4 +292,134 @@ test "breaths count toward the 200, and the one that would have been last is lef
   tab.key_down("d")
   expect tab.is_visible("Recorded 100 notes.")
   expect copied_link(tab) == "/?tune={"8.800-0.300-".repeat(99)}8.800&drone=C3"
+}
+
+// Sets the mouth, lets the voice stop, and presses Record.
+fn recording_from(reach: Amount, lips: Amount) -> BrowserTab {
+  tab = open_tab("/")
+  tab.set_frame_rate(10)
+  tab.type("Tongue forward", "{reach}")
+  tab.type("Lips open", "{lips}")
+  wait(1s)
+  tab.click("Record")
+  tab
+}
+
+fn point_at_tongue(tab: BrowserTab, reach: Amount) {
+  handle = anatomy.handle(Mouth { reach, lift: 1000, lips: 400 }, :tongue)
+  tab.point_at(css("#head"), handle.x, handle.y)
+}
+
+fn take_tongue(tab: BrowserTab, reach: Amount) {
+  point_at_tongue(tab, reach)
+  tab.pointer_down()
+}
+
+fn finished_after(tab: BrowserTab, time: Duration) -> Text {
+  wait(time)
+  tab.click("Finish")
+  copied_link(tab).strip_prefix("/?tune=") else panic("a link has its tune first")
+}
+
+test "dragging makes a note of each overtone that it stays on" {
+  set_time_limit(120s)
+  tab = recording_from(310, 400)
+  take_tongue(tab, 310)
+  moves: List<(Duration, Amount, Text)> = [
+    (500ms, 455, "×7"), (100ms, 565, "×8"), (400ms, 615, "None"), (100ms, 565, "×8"),
+    (400ms, 615, "None"), (200ms, 565, "×8"), (300ms, 655, "×9"),
+  ]
+  for (pause, reach, multiple) in moves {
+    wait(pause)
+    point_at_tongue(tab, reach)
+    expect multiple_shown(tab) == multiple
+  }
+
+  // The picture has the note as soon as it's long enough, though the hand is still.
+  wait(149ms)
+  expect roll(tab) == "6 8 8"
+  wait(1ms)
+  expect roll(tab) == "6 8 8 9"
+  wait(50ms)
+  tab.pointer_up()
+  expect finished_after(tab, 1800ms) == "6.600-8.1100-8.300-9.900&drone=C3"
+}
+
+test "dragging with the lips shut keeps nothing" {
+  tab = recording_from(310, 0)
+  take_tongue(tab, 310)
+  wait(300ms)
+  point_at_tongue(tab, 565)
+  wait(300ms)
+  tab.pointer_up()
+  tab.click("Finish")
+  expect tab.is_visible("Nothing was played, so nothing was kept.") and not tab.is_visible("Yours")
+}
+
+test "a slider makes a note, which plays back with its own mouth" {
+  set_time_limit(120s)
+  tab = recording_from(560, 450)
+  expect multiple_shown(tab) == "None"
+  tab.type("Tongue forward", "515")
+  expect finished_after(tab, 2s) == "8.700&drone=C3"
+  tab.press("a")
+  wait(200ms)
+  tab.click("Play")
+  wait(400ms)
+  expect sliders(tab) == ["515", "1000", "450"]
+}
+
+test "a hand that takes over from a key carries on with its note" {
+  tab = recording_from(570, 400)
+  hold(tab, "a", 500ms)
+  take_tongue(tab, 310)
+  wait(1s)
+  tab.pointer_up()
+  expect finished_after(tab, 2s) == "6.2200&drone=C3"
+}
+
+test "a tongue that settles on an overtone makes a note, unless Escape has stopped the voice" {
+  set_time_limit(120s)
+  tab = recording_from(615, 400)
+  take_tongue(tab, 615)
+  wait(300ms)
+  expect multiple_shown(tab) == "None"
+  tab.pointer_up()
+  is_hushed = each(false, true)
+  if is_hushed { tab.press("escape") }
+  wait(1s)
+  expect multiple_shown(tab) == "×8" and roll(tab) == if is_hushed { "" } else { "8" }
+}
+
+test "a drone makes no note, whether it's changed under a hand, pressed again or held" {
+  set_time_limit(120s)
+  tab = recording_from(730, 400)
+  take_tongue(tab, 730)
+  wait(300ms)
+  tab.press_in("A2", "enter")
+  wait(300ms)
+  expect multiple_shown(tab) == "×12"
+  tab.pointer_up()
+  for button in ["A2", "D3", "Hold the drone"] {
+    wait(1s)
+    tab.click(button)
+  }
+
+  expect finished_after(tab, 1s) == "10.1300&drone=D3"
+}
+
+test "a hand that's holding a note when Record is pressed is heard from then, and one that has let go isn't" {
+  set_time_limit(120s)
+  tab = open_tab("/")
+  tab.set_frame_rate(10)
+  take_tongue(tab, 570)
+  wait(300ms)
+  tab.press_in("Record", "enter")
+  wait(200ms)
+  tab.pointer_up()
+  expect finished_after(tab, 1s) == "8.900&drone=C3"
+  tab.type("Tongue forward", "730")
+  tab.click("Record")
+  wait(1s)
+  expect roll(tab) == ""
 }

@@ -3,6 +3,7 @@ import ./anatomy { Part, Point }
 import ./ear
 import ./glide { Glide, Pace }
 import ./keys { Voicing }
+import ./listener { Move }
 import ./mouth { Mouth }
 import ./pitch { Drone, Overtone }
 import ./player
@@ -88,13 +89,19 @@ pub fn set_drone(to: Drone) {
   if not @is_in_breath { linger() }
   if to == @drone { return }
   @drone = to
-  if @aim?.mouth_over(to) is some(refitted) { glide_to(refitted, :unhurried) }
+  recorder.hear_move(:drifts)
+  if @aim?.mouth_over(to) is some(refitted) { glide_to(refitted, :unhurried, :drifts) }
 }
 
 pub fn set_shape(to: Mouth) {
   rest()
   drop_aim()
+  move_mouth(to, :takes_hold)
+}
+
+fn move_mouth(to: Mouth, how: Move) {
   @shape = to
+  recorder.hear_move(how)
 }
 
 fn drop_aim() {
@@ -102,14 +109,14 @@ fn drop_aim() {
   @aim = none
 }
 
-action glide_to(to: Mouth, pace: Pace) {
+action glide_to(to: Mouth, pace: Pace, how: Move) {
   restart if running
 
   move = Glide { from: @shape, to, pace }
   start = Clock.monotonic()
   while @shape != to {
     _ = await Window.next_frame()
-    @shape = move.after(Clock.monotonic() - start)
+    move_mouth(move.after(Clock.monotonic() - start), how)
   }
 }
 
@@ -117,10 +124,10 @@ action glide_to(to: Mouth, pace: Pace) {
 pub fn sing(voicing: Voicing, pace: Pace) -> Bool {
   to = voicing.mouth_over(@drone) else return false
   if @is_singing and @aim?.overtone == voicing.overtone { @shape = glide.flicked(@shape, to) }
-  glide_to(to, pace)
+  glide_to(to, pace, :drifts)
   @aim = voicing
   @has_breathed = false
-  recorder.hear(voicing)
+  recorder.hear(:press(voicing))
   true
 }
 
@@ -133,18 +140,19 @@ pub fn grab(pointer: Int, at: Point) {
   drop_aim()
   part = anatomy.part_at(at)
   @lead = :hand(Grip { pointer, part, offset: anatomy.handle(@shape, part) - at })
+  recorder.hear_move(:takes_hold)
 }
 
 pub fn drag(pointer: Int, to: Point) {
   grip = grip_of(pointer) else return
-  @shape = anatomy.pull(@shape, grip.part, to + grip.offset)
+  move_mouth(anatomy.pull(@shape, grip.part, to + grip.offset), :drags)
 }
 
 pub fn let_go(pointer: Int) {
   grip = grip_of(pointer) else return
   if grip.part == :tongue {
     settled = ear.settle(@shape, @drone)
-    glide_to(settled, :unhurried)
+    glide_to(settled, :unhurried, :drags)
     @aim = Voicing.of_mouth(settled, @drone)
   }
 

@@ -44,7 +44,9 @@ pub view TunePanel() {
       </div>
     </div>
     if @is_recording and @shown.notes.is_empty() {
-      <p class="roll waiting">"Play the keys. The recording starts with your first note."</p>
+      <p class="roll waiting">
+        "Play the keys, or drag the tongue. The recording starts with your first note."
+      </p>
     } else {
       <Roll shown={@shown}/>
     }
