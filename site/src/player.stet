@@ -2,6 +2,7 @@
 import browser
 import router
 import widgets/toasts
+import ./editor
 import ./recorder
 import ./singer
 import ./songs { Song }
@@ -28,6 +29,7 @@ pub live current_note: Int? = if @is_playing { @position } else { none }
 
 // Setting a drone sounds it, so one that's chosen already is left alone.
 pub fn choose(to: Choice) {
+  if to != @choice { editor.drop_pick() }
   @choice = to
   if @chosen.drone is some(own) and own != singer.drone { singer.set_drone(own) }
 }

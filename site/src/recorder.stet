@@ -1,6 +1,7 @@
 // Records the notes that are played, and keeps the latest recording.
 import storage
 import widgets/toasts
+import ./editor
 import ./history
 import ./keys { Voicing }
 import ./listener { Event, Listener, Move }
@@ -8,7 +9,7 @@ import ./player
 import ./singer
 import ./tune { Tune }
 
-live slot = storage.slot("tune", Tune {})
+live slot = storage.slot("tune", Tune {}, on.outside_change: editor.drop_pick())
 pub live saved = @slot.value
 
 var listening: Listener? = none
@@ -20,6 +21,7 @@ pub live has_unsaved_work = @slot.has_failed or @so_far?.is_empty() == false
 
 pub fn start() {
   singer.leave_tune()
+  editor.drop_pick()
   @began = Clock.monotonic()
   @listening = Listener()
   if singer.lead is :hand(_) { hear_move(:takes_hold) }
@@ -78,7 +80,23 @@ fn keep(played: Tune) {
   @changes.add("{notice} over your last tune.", Change { before, after: played })
 }
 
-// Another tab may have recorded meanwhile.
+// Stores a touch-up. Returns false if another tab has changed the tune meanwhile.
+pub fn revise(before: Tune, after: Tune, notice: Str) -> Bool {
+  is_stored = swap(before, after)
+  if is_stored { @changes.add(notice, Change { before, after }) }
+  is_stored
+}
+
 fn undo(made: Change) {
-  @slot.change(it => if it == made.after { it = copy made.before })
+  editor.drop_pick()
+  _ = swap(made.after, made.before)
+}
+
+// Another tab may have stored a different tune, which is then left alone.
+fn swap(expected: Tune, wanted: Tune) -> Bool {
+  @slot.change(it => {
+    is_expected = it == expected
+    if is_expected { it = copy wanted }
+    is_expected
+  })
 }

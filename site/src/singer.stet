@@ -5,7 +5,7 @@ import ./glide { Glide, Pace }
 import ./keys { Voicing }
 import ./listener { Move }
 import ./mouth { Mouth }
-import ./pitch { Drone, Overtone }
+import ./pitch { Drone }
 import ./player
 import ./recorder
 import ./spectrum { Spectrum }
@@ -131,9 +131,9 @@ pub fn sing(voicing: Voicing, pace: Pace) -> Bool {
   true
 }
 
-// Shows how an overtone is sung.
-pub fn demonstrate(overtone: Overtone) {
-  if sing(Voicing { overtone }, :press) { rest() }
+// Sings a note for a moment, to show how it's sung.
+pub fn demonstrate(voicing: Voicing) {
+  if sing(voicing, :press) { rest() }
 }
 
 pub fn grab(pointer: Int, at: Point) {

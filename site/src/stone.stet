@@ -1,6 +1,7 @@
 // A tiger's eye, inlaid with a needle for each harmonic. The louder that is, the longer its needle.
 import random
 import ./ear
+import ./keys { Voicing }
 import ./pitch { Overtone }
 import ./sheen { harmonics_shown }
 import ./singer
@@ -58,7 +59,7 @@ view Number(harmonic: Int) {
       class="plain"
       class.named={singer.whistle?.overtone == overtone}
       aria-label="Sing overtone {overtone}"
-      on.click={singer.demonstrate(overtone)}
+      on.click={singer.demonstrate(Voicing { overtone })}
     >
       "{overtone}"
     </button>

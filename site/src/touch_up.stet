@@ -4,14 +4,14 @@ import ./keys { Voicing }
 import ./pitch { Drone, Overtone, highest_overtone, lowest_overtone }
 import ./tune { Note, Tune, most_notes, nearest_length }
 
-pub table Touch | label: Str {
-  higher        | "Higher"
-  lower         | "Lower"
-  longer        | "Longer"
-  shorter       | "Shorter"
-  double        | "Double"
-  add_breath    | "Add breath"
-  remove        | "Remove"
+pub table Touch | label: Str   | verb: Str {
+  higher        | "Higher"     | "Raised"
+  lower         | "Lower"      | "Lowered"
+  longer        | "Longer"     | "Lengthened"
+  shorter       | "Shorter"    | "Shortened"
+  double        | "Double"     | "Doubled"
+  add_breath    | "Add breath" | "Added a breath after"
+  remove        | "Remove"     | "Removed"
 }
 
 const length_step = 50

@@ -18,6 +18,8 @@ Note is Json
 
 pub fn Note.is_breath(self) -> Bool { @voicing is none }
 
+pub fn Note.name(self) -> Text { "×{(@voicing else return "Breath").overtone}" }
+
 // The songs have no drone of their own, and nor do older links and recordings.
 pub data Tune { notes: List<Note> = [], drone: Drone? = none } where notes.size <= most_notes
 Tune is Json

@@ -18,6 +18,12 @@ fieldset { display: flex; flex-flow: row wrap; align-items: center; gap: 0.5rem;
 
 li { position: relative; flex-basis: 0; min-width: 0; margin: 0; container-type: inline-size; }
 
+/* The button reaches over the picture's padding, so that a note at its very top can be pressed. */
+li button { position: absolute; inset: 0; width: 100%; min-width: 0; height: 100%; min-height: 0; padding: 0; border: 0; }
+li button::before { content: ""; position: absolute; inset: -1.4rem 0 -0.4rem; border-radius: 4px; }
+li button:hover::before { background: #f5b94214; }
+li button[aria-pressed="true"]::before { background: #f5b94229; box-shadow: 0 0 0 2px var(--gold); }
+
 li span {
   position: absolute;
   inset-inline: 0 1px;

@@ -1,10 +1,12 @@
 // The controls for tunes, and a picture of the one that's chosen.
 import icons { Icon }
+import ./editor
 import ./player { Choice }
 import ./recorder
 import ./singer
 import ./songs { Song }
-import ./tune { Tune }
+import ./touch_panel { TouchPanel }
+import ./tune { Note, Tune }
 
 // The tunes are at the foot of the page, so someone who came by a link is told at its top.
 pub view LinkNotice() {
@@ -50,6 +52,7 @@ pub view TunePanel() {
     } else {
       <Roll shown={@shown}/>
     }
+    <TouchPanel/>
   </section>
 }
 
@@ -93,14 +96,29 @@ view Roll(shown: Tune) {
         class.unreachable={note.voicing is some(it) and it.mouth_over(singer.drone) is none}
         style.flex-grow={note.milliseconds}
       >
-        if note.voicing is some(voicing) {
-          <span style.bottom="{(voicing.overtone - @lowest) * 100 / (@highest - @lowest)}%">
-            "{voicing.overtone}"
-          </span>
+        if editor.is_open {
+          <button
+            class="plain"
+            aria-label="Pick {i + 1}: {note.name()}, {note.milliseconds} ms"
+            aria-pressed={editor.pick == i}
+            on.click={editor.pick_at(i)}
+          >
+            <Mark note={note} lowest={@lowest} highest={@highest}/>
+          </button>
         } else {
-          <i class="breath">"breath"</i>
+          <Mark note={note} lowest={@lowest} highest={@highest}/>
         }
       </li>
     }
   </ol>
+}
+
+view Mark(note: Note, lowest: Int, highest: Int) {
+  if note.voicing is some(voicing) {
+    <span style.bottom="{(voicing.overtone - lowest) * 100 / (highest - lowest)}%">
+      "{voicing.overtone}"
+    </span>
+  } else {
+    <i class="breath">"breath"</i>
+  }
 }
