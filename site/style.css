@@ -42,4 +42,7 @@ h2 { margin: 0; font-family: var(--font-heading); font-size: 1.2rem; font-weight
 
 @media (max-width: 48rem) {
   .stage { grid-template-columns: minmax(0, 1fr); gap: 0.25rem; }
+
+  /* At the foot of a phone, each touch-up's Undo would land on the buttons that are being pressed. */
+  main:has(.roll button) .toasts { --toasts-inset: 0.5rem 0.5rem auto auto; }
 }

@@ -237,3 +237,39 @@ test "Undo goes back through any run of touch-ups and recordings, one at a time"
     expect stored_tune(tab) == earlier
   }
 }
+
+test "Tab stops at one note, arrows move the pick, and a button that's used up gives the pick its focus" {
+  set_time_limit(120s)
+  tab = with_yours(stored_as("8.500-0.300-10.60"))
+  tab.press_in("Copy link", "tab")
+  tab.press("enter")
+  expect pick_shown(tab) == "×8, 500 ms 1 of 3"
+  tab.press("right")
+  expect tab.is_focused("Pick 2: Breath, 300 ms") and pick_shown(tab) == "Breath, 300 ms 2 of 3"
+  for key in ["tab", "tab", "enter"] { tab.press(key) }
+  expect tab.is_disabled("Next") and tab.is_focused("Pick 3: ×10, 60 ms")
+  tab.press_in("Higher", "enter")
+  expect tab.is_focused("Higher")
+  tab.press_in("Shorter", "enter")
+  expect tab.is_focused("Pick 3: ×11, 30 ms")
+  for key in ["f8", "enter"] { tab.press(key) }
+  expect stored_tune(tab).for_link() == "8.500-0.300-11.60"
+}
+
+test "on a phone the buttons are big enough for a finger, stay put, and aren't covered by Undo" {
+  set_time_limit(120s)
+  tab = with_yours(sung)
+  tab.resize(each(340, 390), 700)
+  tab.tap("Pick 3: ×8, 500 ms")
+  tab.tap("Double")
+  boxes = tab.bounding_boxes(css(".touch-up button"))
+  tab.tap("Add breath")
+  wait(1s)
+  expect tab.bounding_boxes(css(".touch-up button")) == boxes
+  expect not tab.overflows_horizontally(css("html, .touch-up button"))
+  toast = tab.bounding_box(css(".toast"))
+  expect toast.x >= 0.0 and not toast.overlaps(tab.bounding_box(css(".roll")))
+  for box in boxes {
+    expect box.width >= 44.0 and box.height >= 44.0 and not box.overlaps(toast)
+  }
+}

@@ -1,7 +1,7 @@
 // Shows the note or breath that's picked, with the buttons that touch it up.
 import ./editor
 import ./singer
-import ./touch_up { Draft, Touch }
+import ./touch_up { Touch }
 
 pub view TouchPanel() {
   if editor.draft is some(draft) {
@@ -12,9 +12,9 @@ pub view TouchPanel() {
         <small class="muted">"{draft.pick + 1} of {draft.tune.notes.size}"</small>
       </p>
       <div class="buttons">
-        <MoveButton label="Previous" to={draft.pick - 1} count={draft.tune.notes.size}/>
-        <MoveButton label="Next" to={draft.pick + 1} count={draft.tune.notes.size}/>
-        for touch in Touch.all { <TouchButton draft={draft} touch={touch}/> }
+        <MoveButton label="Previous" step={-1}/>
+        <MoveButton label="Next" step={1}/>
+        for touch in Touch.all { <TouchButton touch={touch}/> }
       </div>
     </div>
   } else if editor.is_open {
@@ -22,12 +22,33 @@ pub view TouchPanel() {
   }
 }
 
-view MoveButton(label: Str, to: Int, count: Int) {
-  <button disabled={not (0 <= to < count)} on.click={editor.pick_at(to)}>{label}</button>
+pub fn focus_pick() { Window.focus("note-{editor.pick else return}") }
+
+// A button that has just disabled itself can't keep the focus, so that goes to the pick.
+view MoveButton(label: Str, step: Int) {
+  live to = editor.draft?.beside(step)
+
+  <button
+    disabled={@to is none}
+    on.click={
+      editor.pick_at(@to else return)
+      if @to is none { focus_pick() }
+    }
+  >
+    {label}
+  </button>
 }
 
-view TouchButton(draft: Draft, touch: Touch) {
-  <button disabled={draft.touched(touch, singer.drone) is none} on.click={editor.apply(touch)}>
+view TouchButton(touch: Touch) {
+  live is_idle = editor.draft?.touched(touch, singer.drone) is none
+
+  <button
+    disabled={@is_idle}
+    on.click={
+      editor.apply(touch)
+      if @is_idle { focus_pick() }
+    }
+  >
     {touch.label}
   </button>
 }

@@ -22,6 +22,11 @@ pub data Draft { tune: Tune, pick: Int } where 0 <= pick < tune.notes.size
 
 pub fn Draft.picked(self) -> Note { @tune.notes[@pick] }
 
+// The position that's this far from the pick, if the tune has one.
+pub fn Draft.beside(self, step: Int) -> Int? {
+  if 0 <= @pick + step < @tune.notes.size { @pick + step } else { none }
+}
+
 spec fn has_note(notes: [Note]) -> Bool {
   any note in notes { note.voicing is not none }
 }

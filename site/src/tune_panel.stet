@@ -1,11 +1,12 @@
 // The controls for tunes, and a picture of the one that's chosen.
 import icons { Icon }
+import widgets/list_keys
 import ./editor
 import ./player { Choice }
 import ./recorder
 import ./singer
 import ./songs { Song }
-import ./touch_panel { TouchPanel }
+import ./touch_panel { TouchPanel, focus_pick }
 import ./tune { Note, Tune }
 
 // The tunes are at the foot of the page, so someone who came by a link is told at its top.
@@ -98,10 +99,13 @@ view Roll(shown: Tune) {
       >
         if editor.is_open {
           <button
+            id="note-{i}"
             class="plain"
+            tabindex={if i == (editor.pick else 0) { 0 } else { -1 }}
             aria-label="Pick {i + 1}: {note.name()}, {note.milliseconds} ms"
             aria-pressed={editor.pick == i}
             on.click={editor.pick_at(i)}
+            on.keydown={move_pick(event, i)}
           >
             <Mark note={note} lowest={@lowest} highest={@highest}/>
           </button>
@@ -111,6 +115,17 @@ view Roll(shown: Tune) {
       </li>
     }
   </ol>
+}
+
+// Tab stops at only one of up to 200 notes, and the arrow keys go to the others.
+fn move_pick(event: KeyEvent, from: Size) {
+  move = list_keys.move_for(event.key, :row) else return
+  if event.ctrl or event.meta or event.alt { return }
+  event.prevent_default()
+  editor.pick_at(
+    list_keys.item_after(move, from, recorder.saved.notes.size, :stop, _ => true) else return
+  )
+  focus_pick()
 }
 
 view Mark(note: Note, lowest: Int, highest: Int) {
