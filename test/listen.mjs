@@ -63,4 +63,14 @@ await withPage(process.env.SITE, tapSpeakers, async page => {
   await eventually("full volume brings the hum back", async () => !(await isSilent()));
   await click("Hold the drone");
   await eventually("letting go brings silence", isSilent);
+
+  // The breaths outlast the echo.
+  const link = "/?tune=0.1000-8.4000-0.4000-0.4000-10.4000&drone=D3";
+  await page("Page.navigate", { url: (await run("location.origin")) + link });
+  await eventually("the link opens", () => run(`!!document.querySelector(".breath")`));
+  await click("Hear it");
+  await eventually("a note sounds after a breath, over its drone", () => hears(146.83, 8));
+  await eventually("a breath brings silence, while the tune plays on", async () =>
+    (await isSilent()) && run(`!!document.querySelector(".current .breath")`));
+  await eventually("the drone comes back at the same pitch", () => hears(146.83, 10));
 });
