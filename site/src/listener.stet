@@ -2,7 +2,7 @@
 // through overtones on its way, and only those that it stays on are meant.
 import ./keys { Voicing }
 import ./pitch { Drone }
-import ./recording { Recording }
+import ./recording { Recording, Sung }
 import ./tune { Tune }
 
 // What has just moved the mouth. A hand `takes_hold` of it or of a slider, and then `drags` it,
@@ -34,6 +34,25 @@ pub fn Listener.new() -> Listener { Listener {} }
 pub fn Listener.due(self) -> Int? { (try @stretch?.since) + long_enough }
 
 pub fn Listener.hear(edit self, event: Event, at: Int) {
+  claim if event is :press(voicing) and not @recording.is_full {
+    @recording.latest == Sung { voicing, began: at }
+  }
+
+  // Nothing else adds a note, apart from a stretch that has had its 150 ms.
+  claim if event is not :press(_) and not (old @due() is some(due) and due <= at) {
+    @recording.earlier == old @recording.earlier
+      and @recording.latest?.voicing == (old @recording.latest)?.voicing
+  }
+
+  // Only a hand starts such a stretch, so a change of drone never does.
+  claim if @due() is some(due) and @due() != old @due() {
+    due == at + 150 and event is :move(:takes_hold | :drags, some(_))
+  }
+
+  // What has been written is never lost or put out of order.
+  claim @recording.earlier.size >= old @recording.earlier.size
+    and every i, note in old @recording.earlier { @recording.earlier[i] == note }
+
   @catch_up(at)
   match event {
     :press(voicing) => {

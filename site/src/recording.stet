@@ -36,7 +36,7 @@ fn Sung.followed_at(self, next: Int) -> List<Note> {
 
 // A breath is written only once a note follows it. `is_full` says that a 201st has been refused.
 pub type Recording {
-  earlier: List<Note> = [],
+  pub readonly earlier: List<Note> = [],
   pub readonly latest: Sung? = none,
   pub readonly is_full: Bool = false,
 }
@@ -50,8 +50,12 @@ pub fn Recording.is_empty(self) -> Bool { @latest is none }
 pub fn Recording.begin_note(edit self, voicing: Voicing, at: Int) {
   spec ended = if old @latest is some(before) { before.followed_at(at) } else { [] }
   claim @is_full == (old @is_full or old @earlier.size + ended.size >= 200)
-  claim if @is_full {
-    @earlier == old @earlier and @latest?.voicing == (old @latest)?.voicing
+  claim if old @is_full {
+    identical(self, old self)
+  } else if @is_full {
+    @earlier == old @earlier
+      and old @latest is some(before)
+      and @latest == Sung { ..before, stopped: before.stopped else at }
   } else {
     @earlier == old @earlier + ended and @latest == Sung { voicing, began: at }
   }
@@ -92,6 +96,9 @@ pub fn Recording.stop_voice(edit self, at: Int) {
 
 // The latest note goes on, after a stop that was too short for a breath.
 pub fn Recording.carry_on(edit self) {
+  claim @earlier == old @earlier and @is_full == old @is_full
+  claim @latest?.voicing == (old @latest)?.voicing and @latest?.began == (old @latest)?.began
+
   if not @is_full and edit @latest is some(it) { it.stopped = none }
 }
 
