@@ -45,8 +45,10 @@ pub fn play_linked() {
   if not @is_playing { start() }
 }
 
+// A tune that opens with a breath mustn't sound, even until `play` starts.
 fn start() {
-  singer.follow_tune(@chosen.notes.first()?.is_breath() == true)
+  singer.follow_tune()
+  if @chosen.notes.first()?.is_breath() == true { singer.breathe() }
 }
 
 // A key or a hand that takes over the mouth stops this too.

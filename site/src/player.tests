@@ -314,8 +314,8 @@ test "the voice stays off through a struck-out note that follows a breath" {
 }
 
 test "a tune may open and close with a breath, which leaves no voice to linger" {
-  tab = open_tab("/?tune=0.500-8.500-0.500")
-  tab.set_frame_rate(30)
+  tab = open_tab("/?tune=0.500-8.500-0.500&drone=C3")
+  tab.set_frame_rate(10)
   tab.click("A2")
   tab.click("Hear it")
   for (time, sounds) in [

@@ -51,10 +51,9 @@ pub fn rest() {
 
 pub fn follow_keys() { @lead = :keys }
 
-// A tune that opens with a breath mustn't sound, even for an instant.
-pub fn follow_tune(opens_with_breath: Bool) {
+pub fn follow_tune() {
   @lead = :tune
-  @has_breathed = opens_with_breath
+  @has_breathed = false
 }
 
 pub fn breathe() {
