@@ -12,8 +12,8 @@ pub data Glide { from: Mouth, to: Mouth, pace: Pace }
 
 const flick_depth = 350
 
-// The drone never breaks, so a repeated note is marked by a flick of the tongue, as in "la". This
-// is the mouth that it glides back from.
+// A note that's repeated without a breath is marked by a flick of the tongue, as in "la". This is
+// the mouth that it glides back from.
 pub fn flicked(from: Mouth, to: Mouth) -> Mouth {
   claim result.reach == from.reach and result.lips == from.lips
 
