@@ -72,7 +72,7 @@ task follow_singer {
   add_echo(context, voice, rate)
   loop {
     (sent_sound, sent_loudness) = (copy singer.sound, @loudness)
-    await kept.run((edit it) => it.aim(sent_sound, sent_loudness))
+    await kept.run((edit it) => it.aim(sent_sound, sent_loudness, 0))
     await until singer.sound != sent_sound or @loudness != sent_loudness
   }
 }

@@ -3,7 +3,8 @@
 import math { tau }
 import ./mouth { Mouth }
 import ./pitch { Drone }
-import ./spectrum { Level, Spectrum, decibel, harmonic_count }
+import ./softening { Softening, played_level }
+import ./spectrum { Spectrum, decibel, harmonic_count }
 
 // These are the rates that Web Audio allows.
 pub type SampleRate = Int where 3000 <= it <= 768_000
@@ -30,7 +31,7 @@ pub fn Synth.new(rate: SampleRate) -> Synth { Synth { rate } }
 fn ticks_in_turn(rate: SampleRate) -> Int { rate * 100 }
 
 // Moves toward a new sound. `loudness` goes from 0 for silence to 1.
-pub fn Synth.aim(edit self, sound: Spectrum, loudness: F64) {
+pub fn Synth.aim(edit self, sound: Spectrum, loudness: F64, softening: Softening) {
   claim @drone == sound.drone and @clock == old @clock and @rate == old @rate
   claim identical(@heights, old @heights)
 
@@ -39,15 +40,56 @@ pub fn Synth.aim(edit self, sound: Spectrum, loudness: F64) {
     if (i + 1) * sound.drone.centihertz >= @rate * 50 { identical(@targets[i], 0.0) }
   }
 
+  // The rest are aimed at their played levels, on a scale that softening has no say in.
+  claim every i in 0..harmonic_count {
+    if (i + 1) * sound.drone.centihertz < @rate * 50 {
+      identical(
+        @targets[i],
+        loudness * height_of_unit(sound) * amplitude(played_level(sound, i + 1, softening)),
+      )
+    }
+  }
+
   @drone = sound.drone
-  scale = loudness * min(unit_height, ceiling / math.sum_of(sound.levels, amplitude))
-  for i, level in sound.levels {
+  scale = loudness * height_of_unit(sound)
+  for i in 0..harmonic_count {
+    invariant every done in 0..i {
+      if (done + 1) * sound.drone.centihertz < @rate * 50 {
+        identical(@targets[done], scale * amplitude(played_level(sound, done + 1, softening)))
+      }
+    }
+
+    level = played_level(sound, i + 1, softening)
     can_be_played = 2 * (i + 1) * @drone.centihertz < ticks_in_turn(@rate)
     @targets[i] = if can_be_played { scale * amplitude(level) } else { 0.0 }
   }
 }
 
-fn amplitude(level: Level) -> F64 { 10.0.pow(F64(level) / F64(20 * decibel)) }
+// This goes by the levels before they're softened, or the drone would swell into the room left.
+fn height_of_unit(sound: Spectrum) -> F64 {
+  min(unit_height, ceiling / math.sum_of(sound.levels, amplitude))
+}
+
+fn amplitude(level: Int) -> F64 { 10.0.pow(F64(level) / F64(20 * decibel)) }
+
+// No setting makes the drone any louder or softer, even in a mouth that has to be turned down.
+pub proof fn softening_never_moves_drone(
+  synth: Synth,
+  sound: Spectrum,
+  loudness: F64,
+  softening: Softening,
+) {
+  claim identical(
+    drone_height(synth, sound, loudness, softening),
+    drone_height(synth, sound, loudness, 0),
+  )
+}
+
+fn drone_height(start: Synth, sound: Spectrum, loudness: F64, softening: Softening) -> F64 {
+  var synth = copy start
+  synth.aim(sound, loudness, softening)
+  synth.targets[0]
+}
 
 // The height of harmonic `i + 1`, once it has followed its target for this many samples.
 spec fn height_after(start: Synth, i: Int, samples: Int) -> F64 {
@@ -162,21 +204,28 @@ fn approach(height: F64, target: F64, pull: F64) -> F64 {
   if height.is_near(target, 1e-9) { target } else { height + (target - height) * pull }
 }
 
-// Whichever mouth is sung through, the drone gets through the same cycles in the same time.
+// Whichever mouth is sung through, and however it's softened, the drone gets through the same
+// cycles in the same time.
 pub proof fn mouth_never_bends_drone(
   synth: Synth,
   drone: Drone,
-  one: Mouth,
-  other: Mouth,
+  one: (Mouth, Softening),
+  other: (Mouth, Softening),
   block: List<F32>,
 ) {
   claim clock_after_singing(synth, drone, one, block)
     == clock_after_singing(synth, drone, other, block)
 }
 
-fn clock_after_singing(start: Synth, drone: Drone, shape: Mouth, block: List<F32>) -> Int {
+fn clock_after_singing(
+  start: Synth,
+  drone: Drone,
+  way: (Mouth, Softening),
+  block: List<F32>,
+) -> Int {
+  (shape, softening) = way
   var synth = copy start, samples = copy block
-  synth.aim(Spectrum.of_mouth(shape, drone), 1.0)
+  synth.aim(Spectrum.of_mouth(shape, drone), 1.0, softening)
   synth.fill(edit samples)
   synth.clock
 }
