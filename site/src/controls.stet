@@ -2,6 +2,7 @@ import icons { Icon }
 import ./mouth { Amount, Mouth }
 import ./pitch { Drone }
 import ./singer
+import ./softening
 import ./speaker
 
 pub view VoiceControls() {
@@ -32,6 +33,26 @@ pub view VoiceControls() {
         on.input={speaker.set_volume(value)}
       />
     </label>
+    <SofteningSlider/>
+  </div>
+}
+
+// The value is kept out of the label, so that the slider's name doesn't change as it's moved.
+view SofteningSlider() {
+  live shown = "{speaker.softened_by} dB"
+
+  <div class="softening">
+    <label for="softening">"Soften the whistle"</label>
+    <input
+      id="softening"
+      type="range"
+      min="0"
+      max={softening.most}
+      aria-valuetext={@shown}
+      value={speaker.softened_by}
+      on.input={speaker.soften(value)}
+    />
+    <span>{@shown}</span>
   </div>
 }
 

@@ -4,6 +4,7 @@ import sound
 import worker
 import ./echo
 import ./singer
+import ./softening { Softening }
 import ./synth { SampleRate, Synth }
 
 pub type Percent = Int where 0 <= it <= 100
@@ -12,6 +13,7 @@ pub type Percent = Int where 0 <= it <= 100
 const echo_gain = 0.35
 
 pub var volume: Percent = 70
+pub var softened_by: Softening = 0
 pub var has_failed = false
 
 // A browser allows sound only after a press, so this is made at the first one.
@@ -21,6 +23,8 @@ var audio: AudioContext? = none
 live loudness = if singer.is_singing { 0.8 * (F64(@volume) / 100.0).powi(2) } else { 0.0 }
 
 pub fn set_volume(percent: Percent) { @volume = percent }
+
+pub fn soften(decibels: Softening) { @softened_by = decibels }
 
 action wake() {
   overlap if running
@@ -71,9 +75,9 @@ task follow_singer {
   voice.connect(context.destination)
   add_echo(context, voice, rate)
   loop {
-    (sent_sound, sent_loudness) = (copy singer.sound, @loudness)
-    await kept.run((edit it) => it.aim(sent_sound, sent_loudness, 0))
-    await until singer.sound != sent_sound or @loudness != sent_loudness
+    (sent_sound, sent_loudness, sent_softening) = (copy singer.sound, @loudness, @softened_by)
+    await kept.run((edit it) => it.aim(sent_sound, sent_loudness, sent_softening))
+    await until singer.sound != sent_sound or @loudness != sent_loudness or @softened_by != sent_softening
   }
 }
 

@@ -1,0 +1,127 @@
+import test_tabs { BrowserTab, css, open_tab, wait }
+import ./helpers { copied_link, is_sounding, multiple_shown, sliders, whistle_shown }
+import ./songs { Song }
+
+with test_tabs
+
+const soften = "Soften the whistle"
+
+fn softening_shown(tab: BrowserTab) -> Text { tab.texts(css(".softening span")).join("") }
+
+test "softening starts at 0, makes no sound, leaves the mouth alone, and isn't stored" {
+  tab = open_tab("/")
+  expect softening_shown(tab) == "0 dB"
+  tab.type(soften, "3")
+  expect softening_shown(tab) == "3 dB" and tab.attribute(soften, "aria-valuetext") == "3 dB"
+  expect not is_sounding(tab) and sliders(tab) == ["570", "1000", "400"]
+  tab.reload()
+  expect softening_shown(tab) == "0 dB" and tab.value(soften) == "0"
+}
+
+test "softening a held note changes nothing else on the page" {
+  tab = open_tab("/")
+  tab.click("Hold the drone")
+  tab.click("Sing overtone 8")
+  wait(2s)
+  before = tab.texts(css(".stage, .pad"))
+  tab.type(soften, each("6", "12"))
+  wait(2s)
+  expect whistle_shown(tab) == "×8 = C6" and sliders(tab) == ["565", "1000", "400"]
+  expect is_sounding(tab) and tab.texts(css(".stage, .pad")) == before
+}
+
+test "the keys play as before while the slider is set and has the focus" {
+  tab = open_tab("/")
+  tab.type(soften, "5")
+  tab.click("D3")
+  tab.focus(soften)
+  tab.key_down("f")
+  wait(2s)
+  expect whistle_shown(tab).starts_with("×9 = E6") and is_sounding(tab)
+  expect softening_shown(tab) == "5 dB"
+}
+
+test "a song plays on in time when it's softened in its third note, and every note is named" {
+  set_time_limit(120s)
+  tab = open_tab("/")
+  tab.set_frame_rate(20)
+  tab.click("Play")
+  for i, note in Song.steppe.tune().notes {
+    wait(100ms)
+    if i == 2 { tab.type(soften, "4") }
+    wait(Duration.from_ms(note.milliseconds - 101))
+    expect tab.count(css(".current:nth-child({i + 1})")) == 1
+    expect multiple_shown(tab) == "×{note.voicing?.overtone else panic("a song has no breaths")}"
+    wait(1ms)
+  }
+
+  expect softening_shown(tab) == "4 dB"
+}
+
+test "softening adds nothing to a recording or its link, and keeps the pick" {
+  set_time_limit(120s)
+  tab = open_tab("/")
+  tab.set_frame_rate(10)
+  tab.click("Record")
+  tab.key_down("d")
+  wait(150ms)
+  tab.type(soften, "2")
+  wait(150ms)
+  tab.key_up("d")
+  wait(1s)
+  tab.type(soften, "4")
+  wait(1s)
+  tab.key_down("f")
+  wait(300ms)
+  tab.key_up("f")
+  wait(2s)
+  tab.click("Finish")
+  link = copied_link(tab)
+  expect link == "/?tune=8.1000-0.1300-9.1000&drone=C3"
+
+  tab.click("Pick 3: ×9, 1000 ms")
+  tab.type(soften, "5")
+  expect tab.texts(css(".roll [aria-pressed=true]")) == ["9"]
+  expect softening_shown(open_tab(link)) == "0 dB"
+}
+
+test "the slider goes by keyboard in steps of 1 from 0 to 12, and shut lips stay silent" {
+  tab = open_tab("/")
+  tab.type("Lips open", "0")
+  wait(1s)
+  for (key, shown) in [("end", "12 dB"), ("right", "12 dB"), ("left", "11 dB"), ("home", "0 dB")] {
+    tab.press_in(soften, key)
+    expect softening_shown(tab) == shown
+    expect not is_sounding(tab) and whistle_shown(tab) == "Muffled"
+  }
+}
+
+test "on a phone the slider, its name and its value show, and it suits a finger and stays put" {
+  set_time_limit(120s)
+  width = each(340, 390)
+  tab = open_tab("/")
+  tab.resize(width, 700)
+  slider = tab.bounding_box(css("#softening"))
+  expect slider.height >= 44.0 and slider.width >= 130.0
+  tab.finger_down(css("#softening"), 8.0, 4.0)
+  tab.finger_move(css("#softening"), slider.width - 2.0, 4.0)
+  tab.finger_up()
+  expect softening_shown(tab) == "12 dB" and tab.bounding_box(css("#softening")) == slider
+  expect not tab.overflows_horizontally(css("html, .softening > *"))
+  for part in tab.bounding_boxes(css(".softening > *")) {
+    expect 0.0 <= part.x < part.x + part.width <= F64(width)
+  }
+}
+
+test "in a wider window the slider is near Volume, and Undo doesn't cover it" {
+  set_time_limit(120s)
+  tab = open_tab("/")
+  tab.click("Save to K")
+  wait(1s)
+  for width in [770, 1000, 1060, 1280] {
+    tab.resize(width, 700)
+    slider = tab.bounding_box(css("#softening"))
+    expect (slider.y - tab.bounding_box("Volume").y).abs() < 60.0
+    expect not slider.overlaps(tab.bounding_box(css(".toast")))
+  }
+}
