@@ -49,6 +49,10 @@ export function tapEars() {
   const levels = drone =>
     forEachEar(samples => Array.from({ length: 20 }, (_, i) => decibelsAt(samples, (i + 1) * drone)));
 
+  // For each ear, the wave's sharpest bend. A click is far sharper than any of the voice's sines.
+  const sharpestBend = () => forEachEar(samples =>
+    Math.max(...samples.slice(2).map((next, i) => Math.abs(next - 2 * samples[i + 1] + samples[i]))));
+
   function loudestBetween(samples, low, high, step) {
     let best = { decibels: -Infinity };
     for (let hertz = low; hertz <= high; hertz += step) {
@@ -79,5 +83,5 @@ export function tapEars() {
 
   const hearVoice = () => afterVoice.length > 0;
   const hearEcho = () => afterVoice.some(node => node instanceof ConvolverNode);
-  window.ears = { hearVoice, hearEcho, pass, refill, levels, dronePitch, probe };
+  window.ears = { hearVoice, hearEcho, pass, refill, levels, sharpestBend, dronePitch, probe };
 }
