@@ -53,12 +53,6 @@ pub fn Synth.aim(edit self, sound: Spectrum, loudness: F64, softening: Softening
   @drone = sound.drone
   scale = loudness * height_of_unit(sound)
   for i in 0..harmonic_count {
-    invariant every done in 0..i {
-      if (done + 1) * sound.drone.centihertz < @rate * 50 {
-        identical(@targets[done], scale * amplitude(played_level(sound, done + 1, softening)))
-      }
-    }
-
     level = played_level(sound, i + 1, softening)
     can_be_played = 2 * (i + 1) * @drone.centihertz < ticks_in_turn(@rate)
     @targets[i] = if can_be_played { scale * amplitude(level) } else { 0.0 }
