@@ -77,7 +77,9 @@ task follow_singer {
   loop {
     (sent_sound, sent_loudness, sent_softening) = (copy singer.sound, @loudness, @softened_by)
     await kept.run((edit it) => it.aim(sent_sound, sent_loudness, sent_softening))
-    await until singer.sound != sent_sound or @loudness != sent_loudness or @softened_by != sent_softening
+    await until singer.sound != sent_sound
+      or @loudness != sent_loudness
+      or @softened_by != sent_softening
   }
 }
 
