@@ -61,3 +61,74 @@ I found no fault in these:
 - **Should softening turn down a mouth that isn't whistling?** README.md gives this as a limit. Over A2,
   a setting of 12 makes the vowel (800, 280, 1000) 6.6 dB quieter. Shutting the lips then takes only
   1.2 dB more from the voice, where at 0 it takes 7.8, and the drone rises by 2.5 dB.
+
+## 2027-01-08, a second look, at 30cab8a
+
+I looked where the review above didn't, in the released page in Chromium, by mouse, keyboard and emulated
+touch. Again no real phone or other browser was tried, and nobody listened. The code hasn't changed since
+that review, so its bugs stand.
+
+I found no fault in these:
+
+- **Mouths,** on a grid over all four drones. In the 12,126 that whistle, nothing from ×4 to ×32 is louder
+  than the overtone that's named, and a flick loses the name in all but 3. Wherever the hint says "Slide
+  the tongue further", sliding does find a whistle.
+- **Input:** fingers on two pads, a long press, a drag out of the window, a cancelled touch, both mouse
+  buttons, and a key that's let go after its focus has gone. No voice stuck on.
+- **The browser:** a tab that's really hidden, suspended sound, blocked storage and forced colors. Two
+  minutes of Repeat took under 0.5 MB more memory. With the processor slowed 4 times, a phone's page named
+  each of 30 notes of 150 ms. At 6 times it fell under 30 frames a second, and missed up to 3.
+- **Saved work:** Undo in the middle of a recording, a double click with two Undos showing, and recording
+  199 notes on saved mouths.
+- **Tablets, and phones on their sides:** at six widths from 430 to 1024 with touch, no controls overlap.
+
+### Bugs, worst first
+
+**1. On a slow connection, a tune's first playing loses its opening notes.**
+
+- Input: on a first visit, open `?tune=8.250-9.250-10.250-12.250-10.250-9.250-8.250-6.1000&drone=C3`, with a
+  server that answers each request 600 ms late. Wait 3 seconds after the page appears, and press Hear it.
+- Right: all eight notes are heard, even if they start late. That's what the link was sent for, and the
+  page looked ready.
+- Seen: the picture and the mouth set off at once, but the speakers get nothing for 630 ms, and come in
+  during the third note. At 300 ms late the first note is lost, and at 2 seconds all but the last. There's
+  no warning. At 1 second, a first tap of F is never heard at all.
+
+**2. With the focus on Undo, Escape doesn't stop the voice, and throws the Undo away.**
+
+- Input: record A, S. Then record D, F, G over it. Turn on Repeat, and press Play. Press F8, and then Escape.
+- Right: the tune stops, as it does with the focus elsewhere. README.md says "Escape stops it", and gives
+  F8 as the keyboard's way to Undo.
+- Seen: the tune plays on. The toast goes, and with it the only way back to the first recording. Hold the
+  drone stays on in the same way. The home row does still play while the focus is there.
+
+**3. A change of drone can make a tune whistle a note that isn't in it.**
+
+- Input: open `?tune=8.500-5.4000-8.500&drone=C3`, press Hear it, and choose A2 during the long ×5.
+- Right: README.md says "A note that's out of reach is struck out, and the one before it is held", which
+  is ×8. A held key is let go in the same case, so that it won't whistle another overtone.
+- Seen: the 5 is struck out, but the page says "×6 = E5", and whistles that for the rest of the note. It's
+  11 dB above its neighbors at the speakers. It goes wrong the other way too: start with `drone=A2`, and
+  choose C3 during the 5. That's no longer struck out, and is lit as the current note, but ×8 is sung.
+
+**4. A change of drone can lose an overtone that's in reach.** This is a small one.
+
+- Input: press the golden 19, and choose D3, where the page says "×17 = E♭7". Then choose A2.
+- Right: ×17, which is golden over A2. README.md says "Choosing another drone keeps the overtone if that's
+  in reach".
+- Seen: "None yet", and the mouth stays at (1000, 950, 515).
+
+**5. A long link that can't be copied runs off the screen.** This is a small one too.
+
+- Input: deny the page the clipboard, open a link of 200 notes of 300 to 499 ms, and press Copy link.
+- Right: the toast that gives the link can be read to its end, and closed.
+- Seen: in a window of 1366 by 650 its last 175 pixels are cut off, and the wheel doesn't scroll it. A triple
+  click does select it all. On a phone of 844 by 390 its × is off the screen too, and this toast never times out.
+
+### For the owner to decide
+
+- **Should lifting two keys together end on the older one?** Press Record, hold D, add G, and lift G and then
+  D within 10 ms. The voice drops back to ×8 for 700 ms, and the recording is `8.307-10.603-8.716`. README.md
+  says that an older key which takes over is a note, but here the player meant to end on ×10.
+- **Should Space or Enter hold a pad's note?** With the focus on a pad, Space is silent until it's let go, and
+  either one gives 700 ms however long it's held. A finger or the letter holds the note.
