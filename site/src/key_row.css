@@ -29,9 +29,14 @@ button.pad.down { border-color: var(--gleam); background: linear-gradient(#7a4a1
 .roof { fill: none; stroke: #c99a63; stroke-width: 1.5; stroke-linecap: round; }
 .muscle { fill: #c4614d; }
 
-.actions { display: flex; justify-content: space-between; }
+.actions { display: flex; flex-wrap: wrap; justify-content: space-between; }
 .actions button { min-width: 0; padding-inline: 0.4rem; color: var(--muted-foreground); font-weight: 400; }
 
-@media (max-width: 48rem) {
+/* On a touch screen, Save and Clear need a key that's a little over 5rem wide. */
+@media (max-width: 54rem) {
   ul { grid-template-columns: repeat(5, minmax(0, 1fr)); gap: 0.3rem; }
+}
+
+@media (max-width: 29rem) {
+  ul { grid-template-columns: repeat(3, minmax(0, 1fr)); }
 }
