@@ -53,6 +53,22 @@ test "Undo brings back the tune that was recorded over" {
   expect roll(tab) == "8 9"
 }
 
+test "with the focus on Undo, Escape stops the tune and the drone, and leaves Undo on offer" {
+  set_time_limit(120s)
+  tab = open_tab("/")
+  record(tab, ["a", "s"])
+  record(tab, ["d", "f", "g"])
+  for button in ["Repeat", "Hold the drone", "Play"] { tab.click(button) }
+  tab.press("f8")
+  expect tab.is_focused("Undo") and tab.is_visible("Stop")
+  tab.press("escape")
+  expect tab.is_visible("Play") and not is_sounding(tab)
+  expect tab.attribute("Hold the drone", "aria-pressed") == "false"
+  wait(1s)
+  tab.click("Undo")
+  expect roll(tab) == "6 7"
+}
+
 test "Record stops a tune that's playing, hears the stone too, and outlasts Escape" {
   tab = open_tab("/")
   tab.click("Play")
