@@ -37,6 +37,9 @@ pub live whistle = @sound.whistle()
 pub live is_singing =
   @is_holding_drone or (@lead != :nobody and not @is_in_breath) or linger.running
 
+// A tune may be under way while the voice is off.
+pub live is_performing = @is_singing or @lead == :tune
+
 // The voice carries on for a moment after it's let go, which joins one note to the next.
 action linger() {
   restart if running

@@ -1,4 +1,5 @@
 // What the computer's keyboard does.
+import browser
 import ./keyboard
 import ./keys { Key }
 import ./singer
@@ -12,10 +13,19 @@ pub fn key_down(event: KeyEvent) {
   // A Mac doesn't report a key that's let go while Command is down.
   if event.meta { keyboard.release_all() }
   if event.repeat or event.ctrl or event.meta or event.alt { return }
-  if event.key == "Escape" { singer.hush() }
   key = key_of(event) else return
   event.prevent_default()
   if event.shift { keyboard.save(key) } else { keyboard.press(key) }
 }
 
 pub fn key_up(event: KeyEvent) { keyboard.release(key_of(event) else return) }
+
+// A toast keeps Escape to itself and closes, so this has to hear it first. The toast gets only an
+// Escape that has nothing to stop, and never the repeats of one that's held down.
+task hush_on_escape {
+  window.on_keydown(event => {
+    if event.key != "Escape" { return }
+    if singer.is_performing or event.repeat { event.stop_propagation() }
+    singer.hush()
+  }, capture: true)
+}
