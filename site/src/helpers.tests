@@ -10,6 +10,11 @@ pub fn sliders(tab: BrowserTab) -> List<Text> {
   [tab.value("Tongue forward"), tab.value("Tongue up"), tab.value("Lips open")]
 }
 
+// Every mouth that whistles has its tongue far higher than a flick leaves it.
+pub fn is_flicking(tab: BrowserTab) -> Bool {
+  (tab.value("Tongue up").to_int() else panic("a slider holds a number")) <= 650
+}
+
 // Presses on the head and moves the pointer, in millimeters. It doesn't let go.
 pub fn pull(tab: BrowserTab, from: (F64, F64), to: (F64, F64)) {
   tab.point_at(css("#head"), from.0, from.1)

@@ -1,6 +1,8 @@
 import random
 import test_tabs { BrowserTab, css, open_tab, wait }
-import ./helpers { copied_link, drone_shown, is_sounding, multiple_shown, sliders, struck_out }
+import ./helpers {
+  copied_link, drone_shown, is_flicking, is_sounding, multiple_shown, sliders, struck_out,
+}
 
 with test_tabs
 
@@ -339,4 +341,19 @@ test "a quick note is named after a breath too" {
     expect multiple_shown(tab) == "×{overtone}" and is_sounding(tab)
     wait(1ms)
   }
+}
+
+test "a tune that ends as it begins flicks when it repeats, but not when it's played after a silence" {
+  set_time_limit(120s)
+  tab = playing("/?tune=8.500-9.500-8.500&drone=C3")
+  expect not is_flicking(tab)
+  wait(2500ms)
+  expect not is_sounding(tab)
+  for button in ["Repeat", "Play"] { tab.click(button) }
+  for _ in 0..3 {
+    expect not is_flicking(tab)
+    wait(500ms)
+  }
+
+  expect is_flicking(tab)
 }

@@ -1,6 +1,8 @@
 import random
 import test_tabs { css, open_tab, wait }
-import ./helpers { is_sounding, multiple_shown, pull, sliders, whistle_shown }
+import ./helpers {
+  copied_link, is_flicking, is_sounding, multiple_shown, pull, sliders, whistle_shown,
+}
 
 with test_tabs
 
@@ -117,4 +119,36 @@ test "a press glides for 80 ms, and a change of drone or a settling tongue takes
 
   wait(half_of_glide)
   expect tab.value("Tongue forward") == halfway
+}
+
+test "a key flicks when it repeats a slider's note, and both are recorded" {
+  tab = open_tab("/")
+  tab.set_frame_rate(10)
+  tab.click("Record")
+  tab.press_in("Tongue forward", "left")
+  wait(400ms)
+  expect sliders(tab) == ["565", "1000", "400"] and multiple_shown(tab) == "×8"
+  tab.key_down("d")
+  expect is_flicking(tab)
+  wait(300ms)
+  tab.key_up("d")
+  wait(1s)
+  tab.click("Finish")
+  expect copied_link(tab) == "/?tune=8.400-8.1000&drone=C3"
+}
+
+test "a key flicks after the lip and over a held drone, but not with the voice off" {
+  tab = open_tab("/")
+  way = each(0..3)
+  if way == 0 {
+    pull(tab, (132.0, 34.0), (132.0, 34.0))
+    wait(300ms)
+    tab.pointer_up()
+  } else if way == 1 {
+    tab.click("Hold the drone")
+  }
+
+  expect multiple_shown(tab) == "×8"
+  tab.press("d")
+  expect is_flicking(tab) == (way < 2)
 }
