@@ -10,7 +10,7 @@ pub fn sliders(tab: BrowserTab) -> List<Text> {
   [tab.value("Tongue forward"), tab.value("Tongue up"), tab.value("Lips open")]
 }
 
-// Every mouth that whistles has its tongue far higher than a flick leaves it.
+// A flick drops the tongue by 350, and the notes in these tests have it near the roof.
 pub fn is_flicking(tab: BrowserTab) -> Bool {
   (tab.value("Tongue up").to_int() else panic("a slider holds a number")) <= 650
 }
