@@ -37,18 +37,13 @@ pub fn choose(to: Choice) {
 pub fn toggle_repeat() { @repeats = not @repeats }
 
 pub fn toggle_play() {
-  if @is_playing { singer.leave_tune() } else { start() }
+  if @is_playing { singer.leave_tune() } else { singer.follow_tune() }
 }
 
+// The tune takes the lead first, so that its drone doesn't start the voice ahead of its first note.
 pub fn play_linked() {
+  if not @is_playing { singer.follow_tune() }
   choose(:linked)
-  if not @is_playing { start() }
-}
-
-// A tune that opens with a breath mustn't sound, even until `play` starts.
-fn start() {
-  singer.follow_tune()
-  if @chosen.notes.first()?.is_breath() == true { singer.breathe() }
 }
 
 // A key or a hand that takes over the mouth stops this too.

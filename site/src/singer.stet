@@ -5,7 +5,7 @@ import ./glide { Glide, Pace }
 import ./keys { Voicing }
 import ./listener { Move }
 import ./mouth { Mouth }
-import ./pitch { Drone }
+import ./pitch { Drone, Overtone }
 import ./player
 import ./recorder
 import ./spectrum { Spectrum }
@@ -31,6 +31,10 @@ live is_in_breath = @lead == :tune and @has_breathed
 // itself may be whistling any other.
 pub var aim: Voicing? = none
 
+// Where the latest glide was going, and whether it has lost the overtone that it set out from.
+var destination: Mouth = @shape
+var is_brushing = false
+
 pub live sound = Spectrum.of_mouth(@shape, @drone)
 pub live whistle = @sound.whistle()
 
@@ -54,9 +58,10 @@ pub fn rest() {
 
 pub fn follow_keys() { @lead = :keys }
 
+// A voice that's off stays off until the tune sings a note.
 pub fn follow_tune() {
+  @has_breathed = not @is_singing
   @lead = :tune
-  @has_breathed = false
 }
 
 pub fn breathe() {
@@ -93,6 +98,7 @@ pub fn set_drone(to: Drone) {
   @drone = to
   recorder.hear_move(:drifts)
   if @aim?.mouth_over(to) is some(refitted) { glide_to(refitted, :unhurried, :drifts) }
+  @is_brushing = glide_to.running
 }
 
 pub fn set_shape(to: Mouth) {
@@ -108,6 +114,7 @@ fn move_mouth(to: Mouth, how: Move) {
 
 fn drop_aim() {
   glide_to.stop()
+  @is_brushing = false
   @aim = none
 }
 
@@ -115,17 +122,28 @@ action glide_to(to: Mouth, pace: Pace, how: Move) {
   restart if running
 
   move = Glide { from: @shape, to, pace }
-  start = Clock.monotonic()
+  (start, first) = (Clock.monotonic(), @whistle?.overtone)
+  @destination = to
   while @shape != to {
     _ = await Window.next_frame()
     move_mouth(move.after(Clock.monotonic() - start), how)
+    if @whistle?.overtone != first { @is_brushing = true }
   }
+
+  @is_brushing = false
+}
+
+// Whether the voice is sounding this overtone or gliding to it, and not merely brushing it.
+fn is_on(overtone: Overtone) -> Bool {
+  is_there = @whistle?.overtone == overtone and not @is_brushing
+  is_bound = glide_to.running and Voicing.of_mouth(@destination, @drone)?.overtone == overtone
+  @is_singing and (is_there or is_bound)
 }
 
 // Returns false, and changes nothing, if the overtone is out of reach over this drone.
 pub fn sing(voicing: Voicing, pace: Pace) -> Bool {
   to = voicing.mouth_over(@drone) else return false
-  if @is_singing and @aim?.overtone == voicing.overtone { @shape = glide.flicked(@shape, to) }
+  if is_on(voicing.overtone) { @shape = glide.flicked(@shape, to) }
   glide_to(to, pace, :drifts)
   @aim = voicing
   @has_breathed = false
