@@ -1,7 +1,8 @@
 import random
 import test_tabs { BrowserTab, css, open_tab, wait }
 import ./helpers {
-  copied_link, drone_shown, is_flicking, is_sounding, multiple_shown, sliders, struck_out,
+  copied_link, drone_shown, hertz_shown, is_flicking, is_sounding, multiple_shown, sliders,
+  struck_out, whistle_shown,
 }
 
 with test_tabs
@@ -356,4 +357,66 @@ test "a tune that ends as it begins flicks when it repeats, but not when it's pl
   }
 
   expect is_flicking(tab)
+}
+
+fn heard(tab: BrowserTab) -> Text {
+  if is_sounding(tab) { multiple_shown(tab) } else { "silence" }
+}
+
+test "a drone that strikes out the current note brings back the one before, and the tune keeps its time" {
+  set_time_limit(120s)
+  tab = playing("/?tune=8.500-5.4000-8.500&drone=C3")
+  wait(1s)
+  tab.click("A2")
+  wait(1s)
+  expect struck_out(tab) == "5" and whistle_shown(tab) == "×8 = A5"
+  expect is_sounding(tab) and hertz_shown(tab) == "880.00 Hz"
+  tab.click("C3")
+  wait(1s)
+  expect struck_out(tab) == "" and whistle_shown(tab).starts_with("×5 = E5")
+  expect is_sounding(tab) and hertz_shown(tab) == "654.05 Hz"
+  wait(1999ms)
+  expect tab.is_visible("Stop")
+  wait(1ms)
+  expect tab.is_visible("Play")
+}
+
+test "a drone that strikes out a held note goes back to an earlier one" {
+  tab = playing("/?tune=8.500-5.500-4.3000&drone=C3")
+  wait(1500ms)
+  expect heard(tab) == "×5"
+  tab.click("A2")
+  wait(400ms)
+  expect heard(tab) == "×8"
+}
+
+test "a struck-out first note is silent at each Play, and holds the last note when the tune repeats" {
+  set_time_limit(120s)
+  tab = open_tab("/?tune=4.1000-5.500&drone=C3")
+  tab.set_frame_rate(10)
+  for repeats in [false, true] {
+    if repeats { tab.click("Repeat") }
+    tab.click("Play")
+    for (time, sound) in [(0ms, "silence"), (999ms, "silence"), (401ms, "×5")] {
+      wait(time)
+      expect heard(tab) == sound
+    }
+
+    wait(1s)
+    expect heard(tab) == if repeats { "×5" } else { "silence" }
+  }
+}
+
+test "a drone that strikes out the note after a breath stops the voice, and the tune plays on" {
+  tab = playing("/?tune=8.500-0.500-5.3000&drone=C3")
+  wait(1500ms)
+  expect heard(tab) == "×5"
+  tab.click("A2")
+  for time in [0ms, 2499ms] {
+    wait(time)
+    expect heard(tab) == "silence" and tab.is_visible("Stop")
+  }
+
+  wait(1ms)
+  expect heard(tab) == "silence" and tab.is_visible("Play")
 }
