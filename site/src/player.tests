@@ -420,3 +420,53 @@ test "a drone that strikes out the note after a breath stops the voice, and the 
   wait(1ms)
   expect heard(tab) == "silence" and tab.is_visible("Play")
 }
+
+// Each drone, with the lowest and highest overtones that are in reach over it.
+const reaches: List<(Text, Int, Int)> = [("A2", 6, 17), ("B2", 5, 19), ("C3", 5, 19), ("D3", 4, 18)]
+
+// A plain model, which looks back over all that has come since Play. A breath is 0.
+fn due_after(played: [Int], lowest: Int, highest: Int) -> Text {
+  for overtone in played.reversed() {
+    if overtone == 0 { break }
+    if lowest <= overtone <= highest { return "×{overtone}" }
+  }
+
+  "silence"
+}
+
+test "a tune sings its latest note that's in reach, back to Play or a breath, whenever the drone changes" {
+  set_time_limit(180s)
+  var chance = random.new(each(1..=4)), reach = copy reaches[2], played = List<Int>()
+  var overtones = [0, 4, 4, 5, 8, 18, 19, 19]
+  chance.shuffle(edit overtones)
+  tab = open_tab("/?tune={overtones.map(it => "{it}.1000").join("-")}")
+  tab.set_frame_rate(5)
+  for button in ["Sing overtone 12", "Repeat", "Play"] { tab.click(button) }
+
+  // The drone changes in the middle of each note, and sometimes in its glide too.
+  for step in 0..2 * overtones.size {
+    played.push(overtones[step % overtones.size])
+    for changes_drone in [chance.below(3) == 0, true] {
+      if changes_drone {
+        reach = reaches[chance.below(reaches.size)]
+        tab.click(reach.0)
+      }
+
+      due = due_after(played, reach.1, reach.2)
+      expect is_sounding(tab) == (due != "silence")
+      wait(499ms)
+      expect heard(tab) == due
+      wait(1ms)
+    }
+  }
+}
+
+test "a tune that's chosen in place of one that's playing holds none of its notes" {
+  tab = open_tab("/?tune=4.1000-5.500&drone=C3")
+  tab.set_frame_rate(10)
+  for button in ["A2", "Taps", "Play"] { tab.click(button) }
+  wait(300ms)
+  expect heard(tab) == "×6"
+  tab.click(each("Sent to you", "Hear it"))
+  expect heard(tab) == "silence" and tab.is_visible("Stop")
+}
