@@ -3,10 +3,11 @@ import browser
 import router
 import widgets/toasts
 import ./editor
+import ./phrase { Phrase }
 import ./recorder
 import ./singer
 import ./songs { Song }
-import ./tune { Tune }
+import ./tune { Note, Tune }
 
 pub type Choice = song(Song) | recorded | linked
 
@@ -17,6 +18,7 @@ pub live is_link_damaged = @link_text is not none and @linked is none
 pub var choice: Choice = if @linked is none { :song(:steppe) } else { :linked }
 pub var repeats = false
 var position = 0
+var so_far = Phrase()
 
 pub live chosen = match @choice {
   :song(song) => song.tune()
@@ -51,17 +53,14 @@ task play {
   run while @is_playing
   restart on @chosen
 
+  @so_far = Phrase()
+
   // Each note ends at a time counted from the start, so that late timers don't slow the tune.
   var due = Clock.monotonic()
   while not @chosen.notes.is_empty() {
     for i, note in copy @chosen.notes {
       @position = i
-      if note.voicing is some(voicing) {
-        _ = singer.sing(voicing, :note(note.milliseconds))
-      } else {
-        singer.breathe()
-      }
-
+      begin(note)
       due += Duration.from_ms(note.milliseconds)
       await sleep(due - Clock.monotonic())
     }
@@ -70,6 +69,29 @@ task play {
   }
 
   singer.leave_tune()
+}
+
+fn begin(note: Note) {
+  @so_far.add(note)
+  if note.voicing is some(voicing) and singer.sing(voicing, :note(note.milliseconds)) { return }
+  sustain_or_breathe()
+}
+
+fn sustain_or_breathe() {
+  if @so_far.sung_over(singer.drone) is some(voicing) {
+    singer.sustain(voicing)
+  } else {
+    singer.breathe()
+  }
+}
+
+// A new drone can strike out the note that's being sung, or bring a later one back. This comes
+// after `play`, so that a tune that's chosen along with its drone has begun by now.
+task follow_drone {
+  run while @is_playing
+  restart on singer.drone
+
+  sustain_or_breathe()
 }
 
 pub action copy_link() {

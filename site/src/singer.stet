@@ -23,7 +23,7 @@ pub var shape = opening.mouth_over(@drone) else panic("×8 is in reach over ever
 pub var lead = Lead.nobody
 pub var is_holding_drone = false
 
-// A tune stops the voice from a breath until the next note that's sung.
+// A tune stops the voice in a breath, and whenever else it has no note to sing.
 var has_breathed = false
 live is_in_breath = @lead == :tune and @has_breathed
 
@@ -97,8 +97,20 @@ pub fn set_drone(to: Drone) {
   if to == @drone { return }
   @drone = to
   recorder.hear_move(:drifts)
-  if @aim?.mouth_over(to) is some(refitted) { glide_to(refitted, :unhurried, :drifts) }
+  if @aim is some(voicing) { refit(voicing) }
+}
+
+// What the old mouth whistles over a new drone is only brushed, on the way back to the note.
+fn refit(voicing: Voicing) {
+  if voicing.mouth_over(@drone) is some(to) { glide_to(to, :unhurried, :drifts) }
+  @aim = voicing
   @is_brushing = glide_to.running
+}
+
+// Keeps a tune on a note that has already begun, or goes back to it, with no flick.
+pub fn sustain(voicing: Voicing) {
+  if @aim != voicing { refit(voicing) }
+  @has_breathed = false
 }
 
 pub fn set_shape(to: Mouth) {
