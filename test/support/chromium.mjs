@@ -10,6 +10,7 @@ const contentTypes = { ".html": "text/html", ".js": "text/javascript", ".mjs": "
 
 async function serve(site, network) {
   const server = createServer(async (request, response) => {
+    await network.holds(request.url);
     if (network.drops(request.url)) return request.socket.destroy();
     const path = new URL(request.url, "http://127.0.0.1").pathname.replace(/\/$/, "/index.html");
     const body = await readFile(join(site, path)).catch(() => null);
@@ -51,9 +52,10 @@ function connect(browser) {
 }
 
 // Opens the site with `prepare` run before its own scripts, and passes `steps` a way to command it.
-// `steps` also gets the network, whose `drops` it can replace to choose which requests are lost.
+// `steps` also gets the network, whose `drops` it can replace to choose which requests are lost,
+// and whose `holds` it can replace to keep a request waiting for a promise.
 export async function withPage(site, prepare, steps) {
-  const network = { drops: () => false };
+  const network = { drops: () => false, holds: () => {} };
   const server = await serve(site, network);
   const profile = await mkdtemp(join(tmpdir(), "listen-"));
   const browser = launch(profile);

@@ -9,10 +9,13 @@ export async function eventually(what, isTrue) {
   throw new Error(`This never became true: ${what}`);
 }
 
-export function check(what, figures, isRight) {
-  const passed = figures.every(isRight);
-  console.log(`${passed ? "ok" : "FAILED"}: ${what}: ${figures.map(it => it.toFixed(2)).join(", ")}`);
+export function expect(what, passed) {
+  console.log(`${passed ? "ok" : "FAILED"}: ${what}`);
   if (!passed) process.exitCode = 1;
+}
+
+export function check(what, figures, isRight) {
+  expect(`${what}: ${figures.map(it => it.toFixed(2)).join(", ")}`, figures.every(isRight));
 }
 
 export function controlsOf(page) {
@@ -27,5 +30,8 @@ export function controlsOf(page) {
     slider.value = ${value};
     slider.dispatchEvent(new Event("input", { bubbles: true }));
   }`);
-  return { run, click, slide };
+  async function press(key, code = key) {
+    for (const type of ["keyDown", "keyUp"]) await page("Input.dispatchKeyEvent", { type, key, code });
+  }
+  return { run, click, slide, press };
 }
