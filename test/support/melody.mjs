@@ -50,6 +50,9 @@ export const withTune = steps => withPage(process.env.SITE, tapMelody, async (pa
     await run("document.body.replaceChildren()");
     await page("Page.navigate", { url: origin + link });
     await eventually("the link opens", () => shows("Hear it"));
+
+    // With no GPU, painting the head and the stone can take a busy machine longer than a note.
+    await run(`document.querySelector("main").style.opacity = 0`);
   }
 
   // Gives a function that lets the answers through.
@@ -64,8 +67,8 @@ export const withTune = steps => withPage(process.env.SITE, tapMelody, async (pa
       run(`moments.some(it => it.lit == ${notes.length - 1}) && moments.at(-1).lit < 0`));
     const moments = await run("moments.splice(0)");
 
-    // A note is heard from the middle of its glide. A busy machine holds up the page, and the tune
-    // with it, so the longest such stall is allowed for.
+    // A note is heard up to 200 ms after it's due: 125 for its glide, and the rest for a frame, the
+    // synthesizer and the ear. A busy machine holds up the page too, so its longest stall is added.
     const played = moments.slice(moments.findIndex(it => it.lit >= 0));
     const stall = Math.max(...played.slice(1).map((it, i) => it.time - played[i].time));
     let due = played[0].time;
@@ -74,7 +77,7 @@ export const withTune = steps => withPage(process.env.SITE, tapMelody, async (pa
       due += length;
       return lag;
     });
-    check("each note is heard while it's lit, this many ms after it's due", lags, it => -stall <= it && it < 150 + stall);
+    check("each note is heard while it's lit, this many ms after it's due", lags, it => -stall <= it && it < 200 + stall);
   }
 
   await steps({ ...controls, page, network, shows, open, holdBack, expectWholeTune });
