@@ -35,6 +35,10 @@ h2 { margin: 0; font-family: var(--font-heading); font-size: 1.2rem; font-weight
 
 .heading { display: flex; flex-wrap: wrap; gap: 0.4rem 1rem; align-items: center; margin-bottom: 0.5rem; }
 
+/* It shows wherever the page is scrolled to, and fits in the margin above the title. */
+.sound-notice { position: fixed; inset: 0 0 auto; z-index: 1; margin: 0; }
+.sound-notice span { display: block; background: var(--gold); color: #2a1806; font-size: 0.85rem; line-height: 1.25rem; text-align: center; }
+
 /* In their usual corner, toasts would cover the Record button. */
 @media (min-width: 48rem) {
   .toasts { --toasts-inset: 5rem 1rem auto auto; }

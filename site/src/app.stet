@@ -38,6 +38,9 @@ view Page() {
         "The sound couldn't start. It needs a connection, an https address and a browser with Web Audio."
       </p>
     }
+    <p class="sound-notice" role="status">
+      if speaker.is_late { <span>"The sound is on its way…"</span> }
+    </p>
     <LinkNotice/>
     <div class="stage">
       <Head/>

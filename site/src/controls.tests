@@ -1,5 +1,7 @@
 import test_tabs { BrowserTab, css, open_tab, wait }
-import ./helpers { copied_link, is_sounding, multiple_shown, sliders, whistle_shown }
+import ./helpers {
+  copied_link, is_sounding, multiple_shown, open_with_sound, sliders, whistle_shown,
+}
 import ./songs { Song }
 
 with test_tabs
@@ -43,7 +45,7 @@ test "the keys play as before while the slider is set and has the focus" {
 
 test "a song plays on in time when it's softened in its third note, and every note is named" {
   set_time_limit(120s)
-  tab = open_tab("/")
+  tab = open_with_sound("/")
   tab.set_frame_rate(20)
   tab.click("Play")
   for i, note in Song.steppe.tune().notes {

@@ -1,7 +1,7 @@
 import json
 import random
 import test_tabs { BrowserTab, css, open_blank_tab, open_tab, wait }
-import ./helpers { copied_link, drone_shown, is_sounding, multiple_shown, sliders }
+import ./helpers { copied_link, drone_shown, is_sounding, load_sound, multiple_shown, sliders }
 import ./pitch { Drone }
 import ./tune { Tune }
 
@@ -137,6 +137,7 @@ test "a note is sung when it's picked or its overtone changes, and nothing else 
 test "picking or changing stops the playing" {
   set_time_limit(120s)
   tab = with_yours(stored_as("8.500-0.300-10.500"))
+  load_sound(tab)
   press_note(tab, 1)
   for button in ["Next", "Longer", "Pick 1: ×8, 500 ms", "Higher"] {
     tab.click("Play")

@@ -1,5 +1,17 @@
 // Steps and questions that the page's tests share.
-import test_tabs { BrowserTab, css }
+import test_tabs { BrowserTab, css, open_tab, wait }
+
+// The sound loads at the first press, in 30 ms of a test's time, and a tune would wait for that.
+pub fn load_sound(tab: BrowserTab) {
+  tab.click(css("h1"))
+  wait(30ms)
+}
+
+pub fn open_with_sound(address: Str, browser: Str = "tab") -> BrowserTab {
+  tab = open_tab(address, browser: browser)
+  load_sound(tab)
+  tab
+}
 
 pub fn whistle_shown(tab: BrowserTab) -> Text { tab.texts(css("#whistle .note"))[0] }
 

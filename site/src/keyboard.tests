@@ -1,5 +1,5 @@
 import test_tabs { BrowserTab, css, open_blank_tab, open_tab, wait }
-import ./helpers { is_sounding, multiple_shown, sliders }
+import ./helpers { is_sounding, load_sound, multiple_shown, sliders }
 
 with test_tabs
 
@@ -182,6 +182,7 @@ test "a held key that has gone out of reach gives way to an older one" {
 
 test "a tune doesn't light a key that a new drone has put out of reach" {
   tab = with_fifth_on_l()
+  load_sound(tab)
   tab.click("Record")
   tab.press("l")
   tab.click("Finish")

@@ -7,6 +7,7 @@ import ./phrase { Phrase }
 import ./recorder
 import ./singer
 import ./songs { Song }
+import ./speaker
 import ./tune { Note, Tune }
 
 pub type Choice = song(Song) | recorded | linked
@@ -17,7 +18,9 @@ pub live is_link_damaged = @link_text is not none and @linked is none
 
 pub var choice: Choice = if @linked is none { :song(:steppe) } else { :linked }
 pub var repeats = false
-var position = 0
+
+// This is none while a tune waits for the sound.
+var position: Int? = none
 var so_far = Phrase()
 
 pub live chosen = match @choice {
@@ -53,7 +56,12 @@ task play {
   run while @is_playing
   restart on @chosen
 
-  @so_far = Phrase()
+  (@position, @so_far) = (none, Phrase())
+  speaker.wake()
+  if speaker.is_waking {
+    singer.breathe()
+    await until not speaker.is_waking
+  }
 
   // Each note ends at a time counted from the start, so that late timers don't slow the tune.
   var due = Clock.monotonic()

@@ -1,8 +1,8 @@
 import random
 import test_tabs { BrowserTab, css, open_tab, wait }
 import ./helpers {
-  copied_link, drone_shown, hertz_shown, is_flicking, is_sounding, multiple_shown, sliders,
-  struck_out, whistle_shown,
+  copied_link, drone_shown, hertz_shown, is_flicking, is_sounding, load_sound, multiple_shown,
+  open_with_sound, sliders, struck_out, whistle_shown,
 }
 
 with test_tabs
@@ -11,7 +11,7 @@ with test_tabs
 const taps_length = 17680ms
 
 fn playing_taps() -> BrowserTab {
-  tab = open_tab("/")
+  tab = open_with_sound("/")
   tab.set_frame_rate(20)
   tab.click("Taps")
   tab.click("Play")
@@ -36,7 +36,7 @@ test "a tune moves the mouth, the keys and the roll in time, and then ends" {
 test "at 30 frames a second, every note of a song is named before the next begins" {
   set_time_limit(180s)
   song = Song.all[each(0..Song.all.size)]
-  tab = open_tab("/")
+  tab = open_with_sound("/")
   tab.set_frame_rate(30)
   tab.click("A2")
   tab.click(song.title)
@@ -96,7 +96,7 @@ test "the roll draws longer notes wider, and higher ones higher" {
 
 test "a copied link plays the same tune for someone else" {
   tab = playing_taps()
-  friend = open_tab(copied_link(tab), browser: "friend")
+  friend = open_with_sound(copied_link(tab), browser: "friend")
   expect friend.texts(css(".roll li")) == tab.texts(css(".roll li"))
   friend.click("Ode to Joy")
   friend.click("Hear it")
@@ -111,7 +111,7 @@ test "a damaged link says so, and the songs are still there" {
 }
 
 test "a note that's out of reach is struck out, and the one before it is held" {
-  tab = open_tab("/?tune=9.400-4.400-10.400")
+  tab = open_with_sound("/?tune=9.400-4.400-10.400")
   expect tab.texts(css(".unreachable")) == ["4"]
   tab.click("Hear it")
   wait(700ms)
@@ -124,14 +124,14 @@ test "a link plays a high overtone that its sender found by hand" {
   tab.type("Lips open", "470")
   for button in ["Save to K", "Record", "Play K, overtone 18", "Finish"] { tab.click(button) }
 
-  friend = open_tab(copied_link(tab), browser: "friend")
+  friend = open_with_sound(copied_link(tab), browser: "friend")
   friend.click("Hear it")
   wait(400ms)
   expect multiple_shown(friend) == "×18"
 }
 
 test "each note of a quick passage is named in its own time, and the tempo is kept" {
-  tab = open_tab("/?tune=6.500-12.120-6.120-12.120-12.120-8.500")
+  tab = open_with_sound("/?tune=6.500-12.120-6.120-12.120-12.120-8.500")
   tab.set_frame_rate(30)
   tab.click(each("C3", "A2", "B2", "D3"))
   tab.click("Play")
@@ -161,6 +161,7 @@ test "any note in reach that lasts 100 ms is named before the next, at 30 frames
   }
 
   tab.visit("/?tune={notes.map(((overtone, length)) => "{overtone}.{length}").join("-")}")
+  load_sound(tab)
   tab.set_frame_rate(frame_rate)
   tab.click(drone)
   tab.click("Play")
@@ -174,7 +175,7 @@ test "any note in reach that lasts 100 ms is named before the next, at 30 frames
 test "a note's glide takes half of a short note, and its usual time in a long one" {
   set_time_limit(120s)
   (length, half_of_glide) = each((120, 30ms), (500, 93ms))
-  tab = open_tab("/?tune=6.500-12.{length}")
+  tab = open_with_sound("/?tune=6.500-12.{length}")
   tab.click("Hear it")
   wait(450ms)
   tab.set_frame_rate(1000)
@@ -185,7 +186,7 @@ test "a note's glide takes half of a short note, and its usual time in a long on
 }
 
 test "a quick repeat is still marked by a flick, and is back by half of its length" {
-  tab = open_tab("/?tune=12.500-12.120")
+  tab = open_with_sound("/?tune=12.500-12.120")
   tab.click("Hear it")
   wait(450ms)
   tab.set_frame_rate(1000)
@@ -198,7 +199,7 @@ test "a quick repeat is still marked by a flick, and is back by half of its leng
 }
 
 test "pressing the drone that's already chosen doesn't slow a quick note" {
-  tab = open_tab("/?tune=6.500-12.100-6.500")
+  tab = open_with_sound("/?tune=6.500-12.100-6.500")
   tab.click("Hear it")
   wait(510ms)
   tab.click("C3")
@@ -207,7 +208,7 @@ test "pressing the drone that's already chosen doesn't slow a quick note" {
 }
 
 test "a link opens silently over its drone, which Hear it brings back and a song leaves alone" {
-  tab = open_tab("/?tune=4.500-5.500&drone=D3")
+  tab = open_with_sound("/?tune=4.500-5.500&drone=D3")
   expect drone_shown(tab) == "D3" and struck_out(tab) == ""
   expect multiple_shown(tab) == "×8" and not is_sounding(tab)
   tab.click("B2")
@@ -243,7 +244,7 @@ test "an old link has no drone, and leaves the chosen one alone" {
 const with_breath = "/?tune=8.500-0.1000-8.500&drone=D3"
 
 fn playing(link: Str, frame_rate: Int = 10) -> BrowserTab {
-  tab = open_tab(link)
+  tab = open_with_sound(link)
   tab.set_frame_rate(frame_rate)
   tab.click("Play")
   tab
@@ -317,7 +318,7 @@ test "the voice stays off through a struck-out note that follows a breath" {
 }
 
 test "a tune may open and close with a breath, which leaves no voice to linger" {
-  tab = open_tab("/?tune=0.500-8.500-0.500&drone=C3")
+  tab = open_with_sound("/?tune=0.500-8.500-0.500&drone=C3")
   tab.set_frame_rate(10)
   tab.click("A2")
   tab.click("Hear it")
@@ -392,7 +393,7 @@ test "a drone that strikes out a held note goes back to an earlier one" {
 
 test "a struck-out first note is silent at each Play, and holds the last note when the tune repeats" {
   set_time_limit(120s)
-  tab = open_tab("/?tune=4.1000-5.500&drone=C3")
+  tab = open_with_sound("/?tune=4.1000-5.500&drone=C3")
   tab.set_frame_rate(10)
   for repeats in [false, true] {
     if repeats { tab.click("Repeat") }
@@ -439,7 +440,7 @@ test "a tune sings its latest note that's in reach, back to Play or a breath, wh
   var chance = random.new(each(1..=4)), reach = copy reaches[2], played = List<Int>()
   var overtones = [0, 4, 4, 5, 8, 18, 19, 19]
   chance.shuffle(edit overtones)
-  tab = open_tab("/?tune={overtones.map(it => "{it}.1000").join("-")}")
+  tab = open_with_sound("/?tune={overtones.map(it => "{it}.1000").join("-")}")
   tab.set_frame_rate(5)
   for button in ["Sing overtone 12", "Repeat", "Play"] { tab.click(button) }
 
@@ -462,11 +463,37 @@ test "a tune sings its latest note that's in reach, back to Play or a breath, wh
 }
 
 test "a tune that's chosen in place of one that's playing holds none of its notes" {
-  tab = open_tab("/?tune=4.1000-5.500&drone=C3")
+  tab = open_with_sound("/?tune=4.1000-5.500&drone=C3")
   tab.set_frame_rate(10)
   for button in ["A2", "Taps", "Play"] { tab.click(button) }
   wait(300ms)
   expect heard(tab) == "×6"
   tab.click(each("Sent to you", "Hear it"))
   expect heard(tab) == "silence" and tab.is_visible("Stop")
+}
+
+test "a tune that has had to wait for the sound starts from its top, and keeps its time" {
+  tab = open_tab("/?tune=6.500-12.500")
+  tab.set_frame_rate(10)
+  tab.click("Hear it")
+  wait(29ms)
+  expect tab.is_visible("Stop") and tab.count(css(".current")) == 0 and not is_sounding(tab)
+  for (time, lit) in [(1ms, "6"), (499ms, "6"), (1ms, "12"), (499ms, "12"), (1ms, "")] {
+    wait(time)
+    expect tab.texts(css(".current")).join("") == lit and tab.texts(css(".sound-notice span")) == []
+  }
+}
+
+test "Escape or leaving the tab cancels a tune that's waiting for the sound" {
+  tab = open_tab("/")
+  tab.click("Play")
+  if each(true, false) {
+    tab.press("escape")
+  } else {
+    tab.hide()
+    tab.show()
+  }
+
+  wait(100ms)
+  expect tab.is_visible("Play") and not is_sounding(tab) and sliders(tab) == ["570", "1000", "400"]
 }

@@ -2,7 +2,8 @@ import test_tabs { BrowserTab, css, open_blank_tab, open_tab, wait }
 import ./anatomy
 import ./mouth { Amount, Mouth }
 import ./helpers {
-  copied_link, drone_shown, hertz_shown, is_sounding, multiple_shown, sliders, struck_out,
+  copied_link, drone_shown, hertz_shown, is_sounding, load_sound, multiple_shown, open_with_sound,
+  sliders, struck_out,
 }
 
 with test_tabs
@@ -27,6 +28,7 @@ test "a recording outlasts a reload, and plays its own mouths in time" {
   tab.click("Save to K")
   record(tab, ["a", "k", "g"])
   tab.reload()
+  load_sound(tab)
   tab.click("Clear K")
   tab.click("Yours")
   expect roll(tab) == "6 13 10"
@@ -70,7 +72,7 @@ test "with the focus on Undo, Escape stops the tune and the drone, and leaves Un
 }
 
 test "Record stops a tune that's playing, hears the stone too, and outlasts Escape" {
-  tab = open_tab("/")
+  tab = open_with_sound("/")
   tab.click("Play")
   tab.click("Record")
   wait(2s)
@@ -127,6 +129,7 @@ test "a recording keeps its drone, whichever is chosen afterward" {
 
   tab.click("Finish")
   tab.reload()
+  load_sound(tab)
   expect drone_shown(tab) == "C3"
   tab.click("Yours")
   expect drone_shown(tab) == "D3" and struck_out(tab) == ""
@@ -174,14 +177,14 @@ test "a tune comes back at the pitches that were played, over any drone and by e
   // The last note is longer, so that there's a tune to stop once it has been heard.
   wait(500ms)
   tab.click("Finish")
-  friend = open_tab(copied_link(tab), browser: "friend")
+  friend = open_with_sound(copied_link(tab), browser: "friend")
   ways_back: List<(BrowserTab, List<Str>)> = [
     (friend, ["Play"]),
     (friend, ["Stop", other, "Hear it"]),
     (friend, ["Stop", other, "Sent to you", "Play"]),
     (tab, [other, "Yours", "Play"]),
     (tab, ["Stop", other, "Record", "Sing overtone 8", "Finish", "Undo", "Yours", "Play"]),
-    (open_tab("/"), [other, "Play", "Yours"]),
+    (open_with_sound("/"), [other, "Play", "Yours"]),
   ]
   for (listener, buttons) in ways_back {
     for button in buttons { listener.click(button) }

@@ -1,7 +1,7 @@
 import random
 import test_tabs { BrowserTab, becomes_true, css, open_tab, wait }
 import ./helpers {
-  copied_link, is_flicking, is_sounding, multiple_shown, pull, sliders, whistle_shown,
+  copied_link, is_flicking, is_sounding, load_sound, multiple_shown, pull, sliders, whistle_shown,
 }
 
 with test_tabs
@@ -245,6 +245,7 @@ test "any note flicks just when the voice is on its overtone or gliding to it, h
     "Sing overtone {before.overtone}",
     "Play",
   ] {
+    load_sound(tab)
     tab.set_frame_rate(20)
     bring_about(tab, before)
     tab.press_in(button, "enter")

@@ -18,6 +18,14 @@ pub var has_failed = false
 
 // A browser allows sound only after a press, so this is made at the first one.
 var audio: AudioContext? = none
+var has_voice = false
+pub live is_waking = wake.running
+
+// A browser that isn't allowing sound yet can keep `wake` waiting after a key such as Escape. Once
+// the voice has loaded, that's a wait only for someone who wants to hear it.
+live is_awaited = @is_waking and (singer.is_performing or not @has_voice)
+var has_waited_long = false
+pub live is_late = @is_awaited and @has_waited_long
 
 // Squaring makes the slider's steps sound even, and the rest leaves room for the echo.
 live loudness = if singer.is_singing { 0.8 * (F64(@volume) / 100.0).powi(2) } else { 0.0 }
@@ -26,7 +34,8 @@ pub fn set_volume(percent: Percent) { @volume = percent }
 
 pub fn soften(decibels: Softening) { @softened_by = decibels }
 
-action wake() {
+// Ends when the voice can be heard, or the attempt has failed.
+pub action wake() {
   overlap if running
 
   if @audio is none and window.supports("AudioContext") { @audio = AudioContext() }
@@ -39,10 +48,21 @@ action wake() {
   if context.state != :running {
     await context.resume() catch _ {}
   }
+
+  await until @has_voice or @audio is none
+  @has_failed = context.state != :running
+}
+
+task time_wait {
+  run while @is_awaited
+
+  @has_waited_long = false
+  await sleep(300ms)
+  @has_waited_long = true
 }
 
 task wake_for_note {
-  run while singer.is_singing
+  run while singer.is_performing
 
   wake()
 }
@@ -71,12 +91,12 @@ task follow_singer {
     return
   }
 
-  @has_failed = false
   voice.connect(context.destination)
   add_echo(context, voice, rate)
   loop {
     (sent_sound, sent_loudness, sent_softening) = (copy singer.sound, @loudness, @softened_by)
     await kept.run((edit it) => it.aim(sent_sound, sent_loudness, sent_softening))
+    @has_voice = true
     await until singer.sound != sent_sound
       or @loudness != sent_loudness
       or @softened_by != sent_softening

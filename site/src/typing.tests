@@ -1,10 +1,10 @@
-import test_tabs { BrowserTab, css, open_tab, wait }
-import ./helpers { is_sounding }
+import test_tabs { BrowserTab, css, wait }
+import ./helpers { is_sounding, open_with_sound }
 
 with test_tabs
 
 fn offering_undo() -> BrowserTab {
-  tab = open_tab("/?tune=0.4000-8.4000")
+  tab = open_with_sound("/?tune=0.4000-8.4000")
   tab.set_frame_rate(2)
   tab.click("Clear A")
   tab
