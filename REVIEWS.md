@@ -1,5 +1,8 @@
 # Reviews
 
+Each says what was found at its commit. Bugs 1 and 2 of the first and 1 to 3 of the second have been fixed
+since, and the questions about a tune's first note are settled. README.md gives the rest as limits.
+
 ## 2027-01-08, at 195c462
 
 I played the built page in Chromium, by mouse, keyboard and emulated touch. No real phone or other
