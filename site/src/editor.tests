@@ -274,3 +274,32 @@ test "on a phone the buttons are big enough for a finger, stay put, and aren't c
     expect box.width >= 44.0 and box.height >= 44.0 and not box.overlaps(toast)
   }
 }
+
+test "a struck-out note is picked in silence, and each touch-up's message names what it changed" {
+  set_time_limit(120s)
+  tab = with_yours(stored_as("4.500-8.500"))
+  press_note(tab, 1)
+  expect not is_sounding(tab)
+  wait(200ms)
+  expect sliders(tab) == ["570", "1000", "400"]
+  for (button, message) in [
+    ("Higher", "Raised ×4."), ("Higher", "Raised ×5."), ("Lower", "Lowered ×6."),
+    ("Longer", "Lengthened ×5."), ("Shorter", "Shortened ×5."), ("Double", "Doubled ×5."),
+    ("Add breath", "Added a breath after ×5."), ("Remove", "Removed a breath."),
+  ] {
+    tab.click(button)
+    expect tab.is_visible(message)
+  }
+
+  expect stored_tune(tab).for_link() == "5.500-5.500-8.500"
+}
+
+test "a touch-up's Undo is offered for 10 seconds" {
+  tab = with_yours(stored_as("8.500"))
+  press_note(tab, 1)
+  tab.click("Longer")
+  wait(9s)
+  expect tab.is_visible("Undo")
+  wait(2s)
+  expect not tab.is_visible("Undo")
+}

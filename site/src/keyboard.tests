@@ -297,3 +297,15 @@ test "each of six quick taps is named" {
     }
   }
 }
+
+test "a key's Undo is offered for 6 seconds, and not for a save that changes nothing" {
+  tab = open_tab("/")
+  tab.click("Save to K")
+  expect tab.is_visible("Saved ×8 to K.")
+  wait(5s)
+  expect tab.is_visible("Undo")
+  wait(2s)
+  expect not tab.is_visible("Undo") and not tab.is_visible("Saved ×8 to K.")
+  tab.click("Save to K")
+  expect tab.is_visible("Saved ×8 to K.") and not tab.is_visible("Undo")
+}

@@ -497,3 +497,30 @@ test "Escape or leaving the tab cancels a tune that's waiting for the sound" {
   wait(100ms)
   expect tab.is_visible("Play") and not is_sounding(tab) and sliders(tab) == ["570", "1000", "400"]
 }
+
+test "with the drone held, a struck-out first note leaves the mouth as it was, and the last sounds on" {
+  tab = open_with_sound("/?tune=4.2000-5.500&drone=C3")
+  tab.set_frame_rate(10)
+  for button in ["Hold the drone", "Play"] { tab.click(button) }
+  wait(1s)
+  expect heard(tab) == "×8" and sliders(tab) == ["570", "1000", "400"]
+  wait(1400ms)
+  expect heard(tab) == "×5" and sliders(tab) == ["85", "1000", "400"]
+  wait(1500ms)
+  expect heard(tab) == "×5" and tab.is_visible("Play")
+}
+
+test "a drone that brings a struck-out first note into reach starts the voice, and going back stops it" {
+  tab = playing("/?tune=5.3000-8.500&drone=A2")
+  expect heard(tab) == "silence"
+  wait(1s)
+  expect heard(tab) == "silence"
+  tab.click("C3")
+  expect is_sounding(tab) and not is_flicking(tab) and sliders(tab) == ["425", "1000", "400"]
+  wait(600ms)
+  expect heard(tab) == "×5" and sliders(tab) == ["85", "1000", "400"]
+  tab.click("A2")
+  expect heard(tab) == "silence"
+  wait(1800ms)
+  expect heard(tab) == "×8" and sliders(tab) == ["425", "1000", "400"]
+}

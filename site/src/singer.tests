@@ -263,3 +263,36 @@ test "Hear it starts the voice without a flick, even when it brings back the tun
   tab.click("Hear it")
   expect is_sounding(tab) and not is_flicking(tab)
 }
+
+// ×19 is out of reach over D3, where its mouth whistles ×17.
+fn left_on_seventeenth() -> BrowserTab {
+  tab = open_tab("/")
+  tab.set_frame_rate(10)
+  tab.click("Sing overtone 19")
+  wait(1s)
+  tab.click("D3")
+  wait(400ms)
+  expect sliders(tab) == ["1000", "950", "515"] and multiple_shown(tab) == "×17"
+  tab
+}
+
+test "an overtone that a drone brought out is kept over the next drone, once it has been pressed" {
+  tab = left_on_seventeenth()
+  tab.click("Sing overtone 17")
+  expect is_flicking(tab)
+  wait(400ms)
+  tab.click("A2")
+  wait(400ms)
+  expect sliders(tab) == ["840", "1000", "530"] and multiple_shown(tab) == "×17"
+}
+
+test "until that overtone is pressed, the mouth stays for the one that went out of reach" {
+  tab = left_on_seventeenth()
+  wait(400ms)
+  tab.click("A2")
+  wait(400ms)
+  expect sliders(tab) == ["1000", "950", "515"] and whistle_shown(tab) == "None yet"
+  tab.click("C3")
+  wait(400ms)
+  expect multiple_shown(tab) == "×19"
+}
