@@ -1,37 +1,11 @@
 #!/usr/bin/env node
 // Page tests can't hear. This plays the built page in Chromium, taps what reaches the speakers,
 // echo and all, and holds that sound to the rules.
-import { withPage } from "./support/chromium.mjs";
-import { controlsOf, eventually } from "./support/controls.mjs";
+import { eventually } from "./support/checks.mjs";
+import { withPage } from "./support/page.mjs";
 
-// This runs in the page. It gives that a `peak(low, high)`, the loudest tone in a range of hertz.
-function tapSpeakers() {
-  const connect = AudioNode.prototype.connect;
-  let ear;
-  AudioNode.prototype.connect = function (to, ...rest) {
-    if (to instanceof AudioDestinationNode) {
-      ear ??= new AnalyserNode(this.context, { fftSize: 32768, smoothingTimeConstant: 0 });
-      connect.call(this, ear);
-    }
-    return connect.call(this, to, ...rest);
-  };
-
-  window.peak = (low, high) => {
-    let best = { hertz: 0, decibels: -200 };
-    if (!ear) return best;
-    const bins = new Float32Array(ear.frequencyBinCount);
-    ear.getFloatFrequencyData(bins);
-    bins.forEach((decibels, bin) => {
-      const hertz = (bin * ear.context.sampleRate) / ear.fftSize;
-      if (low <= hertz && hertz <= high && decibels > best.decibels) best = { hertz, decibels };
-    });
-    return best;
-  };
-}
-
-await withPage(process.env.SITE, tapSpeakers, async page => {
-  const { run, click, slide } = controlsOf(page);
-  const peak = (low, high) => run(`peak(${low}, ${high})`);
+await withPage(async ({ run, click, slide, has, visit }) => {
+  const peak = (low, high) => run(`ears.peak(${low}, ${high})`);
 
   async function hears(drone, overtone) {
     const harmonic = n => peak((n - 0.5) * drone, (n + 0.5) * drone);
@@ -42,7 +16,6 @@ await withPage(process.env.SITE, tapSpeakers, async page => {
       && whistle.decibels > Math.max(below.decibels + 8, above.decibels + 8, -45);
   }
 
-  await eventually("the page appears", () => run(`!!document.querySelector("#head")`));
   await click("Hold the drone");
   await eventually("C3 sounds with its 8th overtone", () => hears(130.81, 8));
   await slide("Tongue forward", 730);
@@ -65,12 +38,11 @@ await withPage(process.env.SITE, tapSpeakers, async page => {
   await eventually("letting go brings silence", isSilent);
 
   // The breaths outlast the echo.
-  const link = "/?tune=0.1000-8.4000-0.4000-0.4000-10.4000&drone=D3";
-  await page("Page.navigate", { url: (await run("location.origin")) + link });
-  await eventually("the link opens", () => run(`!!document.querySelector(".breath")`));
+  await visit("/?tune=0.1000-8.4000-0.4000-0.4000-10.4000&drone=D3");
+  await eventually("the link opens", () => has(".breath"));
   await click("Hear it");
   await eventually("a note sounds after a breath, over its drone", () => hears(146.83, 8));
   await eventually("a breath brings silence, while the tune plays on", async () =>
-    (await isSilent()) && run(`!!document.querySelector(".current .breath")`));
+    (await isSilent()) && has(".current .breath"));
   await eventually("the drone comes back at the same pitch", () => hears(146.83, 10));
 });

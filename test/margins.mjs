@@ -1,8 +1,7 @@
 #!/usr/bin/env node
 // An overtone's margin is proved of its levels. This measures it in each ear, after the echo.
-import { withPage } from "./support/chromium.mjs";
-import { check, controlsOf, eventually } from "./support/controls.mjs";
-import { tapEars } from "./support/ears.mjs";
+import { check, eventually } from "./support/checks.mjs";
+import { withPage } from "./support/page.mjs";
 
 // A glide, and then the echo of the note before, are over in this many seconds.
 const settling = 2.2;
@@ -13,9 +12,7 @@ const narrowest = [["A2", 110, 16], ["B2", 123.47, 17], ["C3", 130.81, 16], ["D3
 
 const spread = levels => Math.max(...levels) - Math.min(...levels);
 
-await withPage(process.env.SITE, tapEars, async page => {
-  const { run, click } = controlsOf(page);
-  await eventually("the page appears", () => run(`!!document.querySelector("#head")`));
+await withPage(async ({ run, click, readoutSays }) => {
   await click("Taps");
   await eventually("a press connects the echo, with the voice off", () => run("ears.hearEcho()"));
 
@@ -34,10 +31,8 @@ await withPage(process.env.SITE, tapEars, async page => {
   for (const [drone, hertz, overtone] of narrowest) {
     await click(drone);
     await click(overtone);
-    await eventually(`×${overtone} is named over ${drone}, at 8 dB`, async () => {
-      const readout = await run(`document.querySelector("#whistle").textContent`);
-      return readout.includes(`×${overtone} `) && readout.includes("and 8 dB above");
-    });
+    await eventually(`×${overtone} is named over ${drone}, at 8 dB`, async () =>
+      (await readoutSays(`×${overtone} `)) && readoutSays("and 8 dB above"));
     await run(`ears.refill(${settling})`);
     const margins = (await run(`ears.levels(${hertz})`))
       .map(levels => levels[overtone - 1] - Math.max(levels[overtone - 2], levels[overtone]));

@@ -1,12 +1,9 @@
 #!/usr/bin/env node
 // Measures the drone's pitch in each ear, while the mouth is on the move.
-import { withPage } from "./support/chromium.mjs";
-import { check, controlsOf, eventually } from "./support/controls.mjs";
-import { tapEars } from "./support/ears.mjs";
+import { check, eventually } from "./support/checks.mjs";
+import { withPage } from "./support/page.mjs";
 
-await withPage(process.env.SITE, tapEars, async page => {
-  const { run, click, slide } = controlsOf(page);
-
+await withPage(async ({ run, click, slide }) => {
   // Swings a slider from end to end, for longer than the ears remember.
   async function swing(slider) {
     let isOver = false;
@@ -29,7 +26,6 @@ await withPage(process.env.SITE, tapEars, async page => {
     ["B2", 123.47, "a song plays", playSong],
   ];
 
-  await eventually("the page appears", () => run(`!!document.querySelector("#head")`));
   await click("Hold the drone");
   await eventually("the drone sounds, with its echo", () => run("ears.hearEcho()"));
   for (const [drone, hertz, what, move] of moves) {

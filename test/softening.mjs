@@ -1,16 +1,13 @@
 #!/usr/bin/env node
 // Measures what Soften the whistle does to the whistle and the drone, in each ear, after the echo.
-import { withPage } from "./support/chromium.mjs";
-import { check, controlsOf, eventually } from "./support/controls.mjs";
-import { tapEars } from "./support/ears.mjs";
+import { check, eventually } from "./support/checks.mjs";
+import { withPage } from "./support/page.mjs";
 
 const [c3, d3] = [130.81, 146.83];
 const near = wanted => heard => Math.abs(heard - wanted) < 0.2;
 
-await withPage(process.env.SITE, tapEars, async page => {
-  const { run, click, slide } = controlsOf(page);
+await withPage(async ({ run, click, slide, keyDown, has, readoutSays }) => {
   const soften = decibels => slide("Soften the whistle", decibels);
-  const isNamed = text => run(`document.querySelector("#whistle").textContent.includes("${text}")`);
 
   // For each ear, the levels of the harmonics once the note has been held for 2 seconds.
   async function held(drone) {
@@ -24,7 +21,6 @@ await withPage(process.env.SITE, tapEars, async page => {
     check(`${what}: the drone falls by ${falls.drone} dB`, fall(1), near(falls.drone));
   }
 
-  await eventually("the page appears", () => run(`!!document.querySelector("#head")`));
   await click("Hold the drone");
   await click("8");
   await eventually("the drone sounds, with its echo", () => run("ears.hearEcho()"));
@@ -42,7 +38,7 @@ await withPage(process.env.SITE, tapEars, async page => {
   const softest = await held(c3);
   checkFalls("at 12", plain, softest, 8, { whistle: 12, drone: 0 });
   const margins = softest.map(levels => levels[7] - Math.max(levels[6], levels[8]));
-  await eventually("the page says 15 dB", () => isNamed("and 15 dB above"));
+  await eventually("the page says 15 dB", () => readoutSays("and 15 dB above"));
   check("each ear still hears that margin", margins, it => 15 <= it && it < 16);
 
   await soften(0);
@@ -50,18 +46,18 @@ await withPage(process.env.SITE, tapEars, async page => {
 
   // The drone is still held, so the song's last note carries on while it's measured.
   await click("Play");
-  await eventually("the song is under way", () => run(`!!document.querySelector(".current:nth-child(n + 3)")`));
+  await eventually("the song is under way", () => has(".current:nth-child(n + 3)"));
   await soften(4);
   await run("ears.pass(10)");
-  await eventually("the song ends", () => run(`!document.querySelector(".roll .current")`));
+  await eventually("the song ends", async () => !(await has(".roll .current")));
   checkFalls("a song at 4", plain, await held(c3), 8, { whistle: 4, drone: 0 });
 
   await click("Hold the drone");
   await soften(5);
   await click("D3");
   await run(`document.querySelector("#softening").focus()`);
-  await page("Input.dispatchKeyEvent", { type: "keyDown", code: "KeyF", key: "f" });
-  await eventually("F is named", () => isNamed("×9 = E6"));
+  await keyDown("f", "KeyF");
+  await eventually("F is named", () => readoutSays("×9 = E6"));
   const softKey = await held(d3);
   await slide("Volume", 35);
   checkFalls("half the volume", softKey, await held(d3), 9, { whistle: 12, drone: 12 });

@@ -1,25 +1,9 @@
-// Serves the built site on the loopback address, and drives Chromium over its debugging pipe.
+// Drives Chromium over its debugging pipe.
 import { spawn, spawnSync } from "node:child_process";
 import { once } from "node:events";
-import { mkdtemp, readFile, rm } from "node:fs/promises";
-import { createServer } from "node:http";
+import { mkdtemp, rm } from "node:fs/promises";
 import { tmpdir } from "node:os";
-import { extname, join } from "node:path";
-
-const contentTypes = { ".html": "text/html", ".js": "text/javascript", ".mjs": "text/javascript" };
-
-async function serve(site, network) {
-  const server = createServer(async (request, response) => {
-    await network.holds(request.url);
-    if (network.drops(request.url)) return request.socket.destroy();
-    const path = new URL(request.url, "http://127.0.0.1").pathname.replace(/\/$/, "/index.html");
-    const body = await readFile(join(site, path)).catch(() => null);
-    const type = contentTypes[extname(path)] ?? "text/plain";
-    response.writeHead(body ? 200 : 404, { "content-type": type }).end(body);
-  });
-  await once(server.listen(0, "127.0.0.1"), "listening");
-  return server;
-}
+import { join } from "node:path";
 
 function launch(profile) {
   const names = [process.env.CHROME, process.env.CHROME_PATH, "chromium", "google-chrome"];
@@ -51,24 +35,16 @@ function connect(browser) {
   };
 }
 
-// Opens the site with `prepare` run before its own scripts, and passes `steps` a way to command it.
-// `steps` also gets the network, whose `drops` it can replace to choose which requests are lost,
-// and whose `holds` it can replace to keep a request waiting for a promise.
-export async function withPage(site, prepare, steps) {
-  const network = { drops: () => false, holds: () => {} };
-  const server = await serve(site, network);
+// Opens a blank tab in a new browser, and passes `steps` a function that sends it a command.
+export async function withTab(steps) {
   const profile = await mkdtemp(join(tmpdir(), "listen-"));
   const browser = launch(profile);
-  const exited = once(browser, "exit").then(() => server.close());
+  const exited = once(browser, "exit");
   const send = connect(browser);
   try {
     const { targetId } = await send("Target.createTarget", { url: "about:blank" });
     const { sessionId } = await send("Target.attachToTarget", { targetId, flatten: true });
-    const page = (method, params) => send(method, params, sessionId);
-    await page("Page.enable");
-    await page("Page.addScriptToEvaluateOnNewDocument", { source: `(${prepare})()` });
-    await page("Page.navigate", { url: `http://127.0.0.1:${server.address().port}/` });
-    await steps(page, network);
+    await steps((method, params) => send(method, params, sessionId));
   } finally {
     send("Browser.close");
     await exited;

@@ -1,27 +1,8 @@
-// Works the page's controls and reports what's found, for the scripts that listen to it.
-import { setTimeout as sleep } from "node:timers/promises";
-
-export async function eventually(what, isTrue) {
-  for (let tries = 0; tries < 80; tries++) {
-    if (await isTrue()) return console.log(`ok: ${what}`);
-    await sleep(250);
-  }
-  throw new Error(`This never became true: ${what}`);
-}
-
-export function expect(what, passed) {
-  console.log(`${passed ? "ok" : "FAILED"}: ${what}`);
-  if (!passed) process.exitCode = 1;
-}
-
-export function check(what, figures, isRight) {
-  expect(`${what}: ${figures.map(it => it.toFixed(2)).join(", ")}`, figures.every(isRight));
-}
-
-export function controlsOf(page) {
+// Works the page's controls, and reads what it shows.
+export function controlsOf(command) {
   const options = { returnByValue: true, userGesture: true, awaitPromise: true };
   const run = async expression =>
-    (await page("Runtime.evaluate", { expression, ...options })).result.value;
+    (await command("Runtime.evaluate", { expression, ...options })).result.value;
   const labeled = (tag, text) =>
     `[...document.querySelectorAll("${tag}")].find(it => it.textContent.trim() == "${text}")`;
   const click = text => run(`${labeled("button", text)}.click()`);
@@ -30,8 +11,16 @@ export function controlsOf(page) {
     slider.value = ${value};
     slider.dispatchEvent(new Event("input", { bubbles: true }));
   }`);
-  async function press(key, code = key) {
-    for (const type of ["keyDown", "keyUp"]) await page("Input.dispatchKeyEvent", { type, key, code });
+
+  const keyEvent = type => (key, code = key) => command("Input.dispatchKeyEvent", { type, key, code });
+  const [keyDown, keyUp] = ["keyDown", "keyUp"].map(keyEvent);
+  async function press(key, code) {
+    await keyDown(key, code);
+    await keyUp(key, code);
   }
-  return { run, click, slide, press };
+
+  const has = selector => run(`!!document.querySelector("${selector}")`);
+  const shows = text => run(`document.body.innerText.includes("${text}")`);
+  const readoutSays = text => run(`document.querySelector("#whistle").textContent.includes("${text}")`);
+  return { run, click, slide, keyDown, keyUp, press, has, shows, readoutSays };
 }

@@ -1,26 +1,56 @@
-// This runs in the page. It taps the left and right speakers apart, and gives the page `ears`.
-export function tapEars() {
+// This runs in the page, before its own scripts. It taps all that reaches the speakers, and gives
+// the page `ears`, which measure that.
+export function tapSpeakers() {
   const connect = AudioNode.prototype.connect;
   const afterVoice = [];
-  let context, speakers, taps;
+  let context, speakers, taps, slowTap, quickTap;
 
   AudioNode.prototype.connect = function (to, ...rest) {
     if (this instanceof AudioWorkletNode) afterVoice.push(to);
-    if (to instanceof AudioDestinationNode) connect.call(this, (speakers ??= split(this.context)));
+    if (to instanceof AudioDestinationNode) connect.call(this, (speakers ??= tap(this.context)));
     return connect.call(this, to, ...rest);
   };
 
-  function split(pagesContext) {
+  // There's a tap for each ear, and two that hear both: one for fine pitches and one for quick notes.
+  function tap(pagesContext) {
     context = pagesContext;
     const stereo = new GainNode(context, { channelCount: 2, channelCountMode: "explicit" });
     const splitter = stereo.connect(new ChannelSplitterNode(context, { numberOfOutputs: 2 }));
     taps = [0, 1].map(ear => splitter.connect(new AnalyserNode(context, { fftSize: 32768 }), ear));
+    [slowTap, quickTap] = [32768, 2048].map(fftSize =>
+      stereo.connect(new AnalyserNode(context, { fftSize, smoothingTimeConstant: 0 })));
     return stereo;
   }
 
-  const forEachEar = measure => taps.map(tap => {
-    const samples = new Float32Array(tap.fftSize);
-    tap.getFloatTimeDomainData(samples);
+  function binsOf(analyser) {
+    const bins = new Float32Array(analyser.frequencyBinCount);
+    analyser.getFloatFrequencyData(bins);
+    return bins;
+  }
+
+  // The loudest tone in a range of hertz.
+  function peak(low, high) {
+    let best = { hertz: 0, decibels: -200 };
+    if (!context) return best;
+    binsOf(slowTap).forEach((decibels, bin) => {
+      const hertz = (bin * context.sampleRate) / slowTap.fftSize;
+      if (low <= hertz && hertz <= high && decibels > best.decibels) best = { hertz, decibels };
+    });
+    return best;
+  }
+
+  // Which of a drone's overtones from 4 to 19 is loudest at this moment, or 0 if none sounds.
+  function overtoneNow(drone) {
+    if (context?.state != "running") return 0;
+    const bins = binsOf(quickTap);
+    const level = n => bins[Math.round((n * drone * quickTap.fftSize) / context.sampleRate)];
+    const best = Array.from({ length: 16 }, (_, i) => i + 4).sort((a, b) => level(b) - level(a))[0];
+    return level(best) > -60 ? best : 0;
+  }
+
+  const forEachEar = measure => taps.map(analyser => {
+    const samples = new Float32Array(analyser.fftSize);
+    analyser.getFloatTimeDomainData(samples);
     return measure(samples);
   });
 
@@ -83,5 +113,8 @@ export function tapEars() {
 
   const hearVoice = () => afterVoice.length > 0;
   const hearEcho = () => afterVoice.some(node => node instanceof ConvolverNode);
-  window.ears = { hearVoice, hearEcho, pass, refill, levels, sharpestBend, dronePitch, probe };
+  window.ears = {
+    context: () => context,
+    hearVoice, hearEcho, pass, refill, peak, overtoneNow, levels, sharpestBend, dronePitch, probe,
+  };
 }
