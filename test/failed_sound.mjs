@@ -38,7 +38,7 @@ for (const lost of [fetchedLater, ...fetchedLater.map(name => [name])]) {
 
 await withPage(async page => {
   const { run, click, has, network } = page;
-  const { isNoticed, isWarned, openTune, expectWaiting, expectWholeTune } = melodyOf(page);
+  const { isNoticed, isWarned, hears, openTune, expectWaiting, expectWholeTune } = melodyOf(page);
 
   console.log("The sound fails while a tune waits, and comes late the next time:");
   await openTune();
@@ -56,4 +56,23 @@ await withPage(async page => {
   await click("Play");
   await expectWholeTune();
   expect("the warning has gone", !(await isWarned()));
+
+  console.log("The browser suspends the sound, and refuses to resume it until a tune has ended:");
+  await openTune({ address: "/?tune=8.500-9.500" });
+  await click("Sent to you");
+  await eventually("the sound has loaded", () => run("ears.hearEcho()"));
+  await run("ears.suspend({ refuses: true })");
+
+  // The page's own timer keeps closer to the tune than this script's could.
+  const [text, lit, named] = await run(`new Promise(resolve => {
+    document.querySelector("fieldset .play").click();
+    const textOf = selector => document.querySelector(selector)?.innerText;
+    setTimeout(() => resolve(["body", ".current", "#whistle .note"].map(textOf)), 750);
+  })`);
+  expect("at 750 ms the page warns, with no notice", text.includes("couldn't start") && !text.includes("on its way"));
+  expect("the 9 is lit, and ×9 is named", lit == "9" && named.startsWith("×9 "));
+  await eventually("the tune ends", async () => !(await has(".current")));
+  await run("allowSound()");
+  await click("Hold the drone");
+  await eventually("the warning goes, and the speakers get ×9", async () => !(await isWarned()) && hears(9));
 });

@@ -1,13 +1,14 @@
 #!/usr/bin/env node
-// The sound comes late. The page has to say so, and a tune has to be heard from its first note.
+// The sound comes late. The page has to say so, a tune has to be heard from its first note, and a
+// key for what's left of its own.
 import { setTimeout as sleep } from "node:timers/promises";
 import { eventually, expect } from "./support/checks.mjs";
 import { melodyOf } from "./support/melody.mjs";
 import { withPage } from "./support/page.mjs";
 
 await withPage(async page => {
-  const { run, click, network } = page;
-  const { openTune, expectWaiting, expectWholeTune } = melodyOf(page);
+  const { run, click, keyDown, keyUp, has, readoutSays, network } = page;
+  const { isNoticed, hears, openTune, expectWaiting, expectWholeTune } = melodyOf(page);
 
   for (const late of [600, 2000]) {
     console.log(`With every answer ${late} ms late:`);
@@ -31,14 +32,23 @@ await withPage(async page => {
   letThrough();
   await expectWholeTune();
 
+  console.log("A key is held down until the sound comes:");
+  await openTune({ address: "/" });
+  const deliver = network.holdBack();
+  await keyDown("f", "KeyF");
+  await sleep(1000);
+  expect("the page names ×9, and says that the sound is on its way", (await readoutSays("×9 ")) && (await isNoticed()));
+  deliver();
+  await eventually("the notice goes, and the speakers get ×9", async () => !(await isNoticed()) && hears(9));
+  await keyUp("f", "KeyF");
+  await sleep(1000);
+  expect("the voice is off a second after the key is let go", !(await has(".singing")));
+
   console.log("The sound has been suspended, as for a call, and is slow to resume:");
   await openTune();
   await click("Sent to you");
   await eventually("the sound is connected", () => run("ears.hearVoice()"));
-  await run(`ears.context().suspend().then(() => {
-    const allowed = new Promise(resolve => (window.allowSound = resolve));
-    ears.context().resume = () => allowed.then(() => AudioContext.prototype.resume.call(ears.context()));
-  })`);
+  await run("ears.suspend()");
   await click("Play");
   await expectWaiting();
   await run("allowSound()");

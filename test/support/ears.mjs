@@ -111,10 +111,21 @@ export function tapSpeakers() {
     return heard;
   }
 
+  // Suspends the sound, as a call does. Until `allowSound`, the page's tries to resume it are kept
+  // waiting, or else refused.
+  async function suspend({ refuses = false } = {}) {
+    await context.suspend();
+    const { promise: allowed, resolve } = Promise.withResolvers();
+    context.resume = () => (refuses ? Promise.reject(new DOMException()) : allowed.then(() => context.resume()));
+    window.allowSound = () => {
+      delete context.resume;
+      resolve();
+    };
+  }
+
   const hearVoice = () => afterVoice.length > 0;
   const hearEcho = () => afterVoice.some(node => node instanceof ConvolverNode);
   window.ears = {
-    context: () => context,
-    hearVoice, hearEcho, pass, refill, peak, overtoneNow, levels, sharpestBend, dronePitch, probe,
+    hearVoice, hearEcho, pass, refill, peak, overtoneNow, levels, sharpestBend, dronePitch, probe, suspend,
   };
 }

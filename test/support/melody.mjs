@@ -20,12 +20,13 @@ function logMoments() {
 export function melodyOf({ run, has, shows, network, visit }) {
   const isNoticed = () => shows("on its way");
   const isWarned = () => shows("couldn't start");
+  const hears = overtone => run(`moments.at(-1)?.heard == ${overtone}`);
   const hasNothingPlayed = () => run("moments.every(it => it.lit < 0 && !it.heard)");
 
-  // Opens the tune's link, on a connection that answers `late` milliseconds late.
-  async function openTune({ late = 0 } = {}) {
+  // Opens a tune's link, on a connection that answers `late` milliseconds late.
+  async function openTune({ address = link, late = 0 } = {}) {
     network.answerAfter(late);
-    await visit(link);
+    await visit(address);
     await run(`(${logMoments})()`);
   }
 
@@ -55,5 +56,5 @@ export function melodyOf({ run, has, shows, network, visit }) {
     check("each note is heard while it's lit, this many ms after it's due", lags, it => -stall <= it && it < 200 + stall);
   }
 
-  return { isNoticed, isWarned, hasNothingPlayed, openTune, expectWaiting, expectWholeTune };
+  return { isNoticed, isWarned, hears, hasNothingPlayed, openTune, expectWaiting, expectWholeTune };
 }
