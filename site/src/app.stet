@@ -7,11 +7,11 @@ import ./key_row { KeyRow }
 import ./keyboard
 import ./readout { Readout }
 import ./recorder
-import ./singer
 import ./speaker
 import ./stone { Stone }
 import ./tune_panel { LinkNotice, TunePanel }
 import ./typing
+import ./voice
 
 task protect_unsaved_work {
   run while keyboard.has_unsaved_work or recorder.has_unsaved_work
@@ -22,7 +22,7 @@ task protect_unsaved_work {
 view Page() {
   <main
     class="dark"
-    class.singing={singer.is_singing}
+    class.singing={voice.is_on}
     on.keydown={typing.key_down(event)}
     on.keyup={typing.key_up(event)}
   >

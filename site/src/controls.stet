@@ -1,16 +1,18 @@
 import icons { Icon }
+import ./hand
 import ./mouth { Amount, Mouth }
 import ./pitch { Drone }
 import ./singer
 import ./softening
 import ./speaker
+import ./voice
 
 pub view VoiceControls() {
   <div class="row voice">
     <button
       class="primary hold"
-      aria-pressed={singer.is_holding_drone}
-      on.click={singer.toggle_drone()}
+      aria-pressed={voice.is_holding_drone}
+      on.click={voice.toggle_drone()}
     >
       <Icon name={icons.audio_waveform}/>
       "Hold the drone"
@@ -62,17 +64,17 @@ pub view MouthSliders() {
     <Slider
       label="Tongue forward"
       amount={singer.shape.reach}
-      on.slide={singer.set_shape(Mouth { ..singer.shape, reach: value })}
+      on.slide={hand.slide(Mouth { ..singer.shape, reach: value })}
     />
     <Slider
       label="Tongue up"
       amount={singer.shape.lift}
-      on.slide={singer.set_shape(Mouth { ..singer.shape, lift: value })}
+      on.slide={hand.slide(Mouth { ..singer.shape, lift: value })}
     />
     <Slider
       label="Lips open"
       amount={singer.shape.lips}
-      on.slide={singer.set_shape(Mouth { ..singer.shape, lips: value })}
+      on.slide={hand.slide(Mouth { ..singer.shape, lips: value })}
     />
   </div>
 }

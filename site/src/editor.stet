@@ -3,6 +3,7 @@ import ./player
 import ./recorder
 import ./singer
 import ./touch_up { Draft, Touch }
+import ./voice
 
 pub var pick: Int? = none
 
@@ -19,7 +20,7 @@ fn draft_at(position: Int?) -> Draft? {
 pub fn drop_pick() { @pick = none }
 
 pub fn pick_at(position: Int) {
-  singer.leave_tune()
+  voice.leave_tune()
   @pick = position
   if @draft?.picked().voicing is some(voicing) { singer.demonstrate(voicing) }
 }
@@ -27,7 +28,7 @@ pub fn pick_at(position: Int) {
 pub fn apply(touch: Touch) {
   before = @draft else return
   after = before.touched(touch, singer.drone) else return
-  singer.leave_tune()
+  voice.leave_tune()
   name = if before.picked().is_breath() { "a breath" } else { before.picked().name() }
   if not recorder.revise(before.tune, after.tune, "{touch.verb} {name}.") { return drop_pick() }
   if touch is not (:longer | :shorter) { pick_at(after.pick) }

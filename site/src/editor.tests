@@ -283,9 +283,14 @@ test "a struck-out note is picked in silence, and each touch-up's message names 
   wait(200ms)
   expect sliders(tab) == ["570", "1000", "400"]
   for (button, message) in [
-    ("Higher", "Raised ×4."), ("Higher", "Raised ×5."), ("Lower", "Lowered ×6."),
-    ("Longer", "Lengthened ×5."), ("Shorter", "Shortened ×5."), ("Double", "Doubled ×5."),
-    ("Add breath", "Added a breath after ×5."), ("Remove", "Removed a breath."),
+    ("Higher", "Raised ×4."),
+    ("Higher", "Raised ×5."),
+    ("Lower", "Lowered ×6."),
+    ("Longer", "Lengthened ×5."),
+    ("Shorter", "Shortened ×5."),
+    ("Double", "Doubled ×5."),
+    ("Add breath", "Added a breath after ×5."),
+    ("Remove", "Removed a breath."),
   ] {
     tab.click(button)
     expect tab.is_visible(message)

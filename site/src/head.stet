@@ -1,9 +1,11 @@
 // The picture of the singer's head, cut open from the side.
 import ./anatomy { Part, Point }
+import ./hand
 import ./mouth { Mouth }
 import ./outlines
 import ./sheen
 import ./singer
+import ./voice
 
 const left = -4.0
 const top = -48.0
@@ -23,12 +25,12 @@ pub view Head() {
     viewBox="{left} {top} {width} {height}"
     role="img"
     aria-label="A mouth from the side, with a tongue and lips to drag"
-    class.held={singer.lead is :hand(_)}
-    on.pointerdown={if event.button == 0 { singer.grab(event.id, point_of(event)) }}
-    on.pointermove={singer.drag(event.id, point_of(event))}
-    on.pointerup={singer.let_go(event.id)}
+    class.held={voice.lead is :hand(_)}
+    on.pointerdown={if event.button == 0 { hand.grab(event.id, point_of(event)) }}
+    on.pointermove={hand.drag(event.id, point_of(event))}
+    on.pointerup={hand.let_go(event.id)}
     on.contextmenu.prevent={}
-    on.pointercancel={singer.let_go(event.id)}
+    on.pointercancel={hand.let_go(event.id)}
   >
     <Flesh shape={singer.shape}/>
     for i, brightness in @glow key i {
@@ -42,7 +44,7 @@ pub view Head() {
     <path class="fibers" d={outlines.tongue_fibers(singer.shape)}/>
     <Lips gap={singer.shape.lip_gap()}/>
     <path class="folds" d="M 34,118 L 39.6,121 L 34,125 Z M 46,118 L 40.4,121 L 46,125 Z"/>
-    if singer.is_singing and not singer.shape.is_closed() { <Ripples/> }
+    if voice.is_on and not singer.shape.is_closed() { <Ripples/> }
     <text x="135" y="88">"Drag the tongue"</text>
     <text x="135" y="95">"and the lips"</text>
     <path class="leader" d="M 48,121 H 74"/>

@@ -5,6 +5,7 @@ import ./keys { Key, Voicing }
 import ./outlines
 import ./pitch { nearest_piano_note }
 import ./singer
+import ./voice
 
 pub view KeyRow() {
   <section>
@@ -55,7 +56,7 @@ view KeyTile(which: Key) {
 view Pad(which: Key, voicing: Voicing) {
   live shape = voicing.mouth_over(singer.drone)
   live is_played_by_tune =
-    singer.lead == :tune and singer.is_singing and singer.aim == voicing and @shape is not none
+    voice.lead == :tune and voice.is_on and singer.aim == voicing and @shape is not none
 
   <button
     class="plain pad"

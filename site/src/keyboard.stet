@@ -4,6 +4,7 @@ import widgets/toasts
 import ./history
 import ./keys { Key, Keyboard, Voicing }
 import ./singer
+import ./voice
 
 live slot = storage.slot("keys", Keyboard.starter())
 pub live saved = @slot.value
@@ -12,13 +13,13 @@ pub live has_unsaved_work = @slot.has_failed
 // There's one mouth, so the latest of these sounds. Letting go of it returns to the one before.
 var held: List<Key> = []
 
-pub live sounding: Key? = if singer.lead == :keys { @held.last() } else { none }
+pub live sounding: Key? = if voice.lead == :keys { @held.last() } else { none }
 
 pub fn press(key: Key) {
   if not sing(key) { return }
   @held.retain(other => other != key)
   @held.push(key)
-  singer.follow_keys()
+  voice.follow_keys()
 }
 
 pub fn release(key: Key) {
@@ -26,7 +27,7 @@ pub fn release(key: Key) {
   @held.retain(other => other != key)
   if not was_sounding { return }
   if @held.last() is some(earlier) and sing(earlier) { return }
-  singer.rest()
+  voice.rest()
 }
 
 pub fn release_all() {

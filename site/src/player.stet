@@ -9,6 +9,7 @@ import ./singer
 import ./songs { Song }
 import ./speaker
 import ./tune { Note, Tune }
+import ./voice
 
 pub type Choice = song(Song) | recorded | linked
 
@@ -29,7 +30,7 @@ pub live chosen = match @choice {
   :linked => @linked else Tune {}
 }
 
-pub live is_playing = singer.lead == :tune
+pub live is_playing = voice.lead == :tune
 pub live current_note: Int? = if @is_playing { @position } else { none }
 
 // Setting a drone sounds it, so one that's chosen already is left alone.
@@ -42,12 +43,12 @@ pub fn choose(to: Choice) {
 pub fn toggle_repeat() { @repeats = not @repeats }
 
 pub fn toggle_play() {
-  if @is_playing { singer.leave_tune() } else { singer.follow_tune() }
+  if @is_playing { voice.leave_tune() } else { voice.follow_tune() }
 }
 
 // The tune takes the lead first, so that its drone doesn't start the voice ahead of its first note.
 pub fn play_linked() {
-  if not @is_playing { singer.follow_tune() }
+  if not @is_playing { voice.follow_tune() }
   choose(:linked)
 }
 
@@ -59,7 +60,7 @@ task play {
   (@position, @so_far) = (none, Phrase())
   speaker.wake()
   if speaker.is_waking {
-    singer.breathe()
+    voice.silence_tune()
     await until not speaker.is_waking
   }
 
@@ -76,20 +77,21 @@ task play {
     if not @repeats { break }
   }
 
-  singer.leave_tune()
+  voice.leave_tune()
 }
 
 fn begin(note: Note) {
   @so_far.add(note)
-  if note.voicing is some(voicing) and singer.sing(voicing, :note(note.milliseconds)) { return }
-  sustain_or_breathe()
+  if note.voicing is some(voicing) { _ = singer.sing(voicing, :note(note.milliseconds)) }
+  sustain_or_fall_silent()
 }
 
-fn sustain_or_breathe() {
+fn sustain_or_fall_silent() {
   if @so_far.sung_over(singer.drone) is some(voicing) {
     singer.sustain(voicing)
+    voice.sound_tune()
   } else {
-    singer.breathe()
+    voice.silence_tune()
   }
 }
 
@@ -99,7 +101,7 @@ task follow_drone {
   run while @is_playing
   restart on singer.drone
 
-  sustain_or_breathe()
+  sustain_or_fall_silent()
 }
 
 pub action copy_link() {

@@ -8,6 +8,7 @@ import ./listener { Event, Listener, Move }
 import ./player
 import ./singer
 import ./tune { Tune }
+import ./voice
 
 live slot = storage.slot("tune", Tune {}, on.outside_change: editor.drop_pick())
 pub live saved = @slot.value
@@ -20,11 +21,11 @@ pub live is_recording = @listening is not none
 pub live has_unsaved_work = @slot.has_failed or @so_far?.is_empty() == false
 
 pub fn start() {
-  singer.leave_tune()
+  voice.leave_tune()
   editor.drop_pick()
   @began = Clock.monotonic()
   @listening = Listener()
-  if singer.lead is :hand(_) { hear_move(:takes_hold) }
+  if voice.lead is :hand(_) { hear_move(:takes_hold) }
 }
 
 fn elapsed() -> Int { (Clock.monotonic() - @began).ms() }
@@ -37,13 +38,13 @@ pub fn hear(event: Event) {
 
 // A glide can go on after Escape has stopped the voice, and nobody hears that.
 pub fn hear_move(how: Move) {
-  if not (@is_recording and singer.is_singing) { return }
+  if not (@is_recording and voice.is_on) { return }
   named = singer.whistle.map(it => Voicing { overtone: it.overtone, shape: singer.shape })
   hear(:move(how, named))
 }
 
 task hear_silence {
-  run while not singer.is_singing
+  run while not voice.is_on
 
   hear(:silence)
 }

@@ -6,6 +6,7 @@ import ./echo
 import ./singer
 import ./softening { Softening }
 import ./synth { SampleRate, Synth }
+import ./voice
 
 pub type Percent = Int where 0 <= it <= 100
 
@@ -23,12 +24,12 @@ pub live is_waking = wake.running
 
 // A browser that isn't allowing sound yet can keep `wake` waiting after a key such as Escape. Once
 // the voice has loaded, that's a wait only for someone who wants to hear it.
-live is_awaited = @is_waking and (singer.is_performing or not @has_voice)
+live is_awaited = @is_waking and (voice.is_performing or not @has_voice)
 var has_waited_long = false
 pub live is_late = @is_awaited and @has_waited_long
 
 // Squaring makes the slider's steps sound even, and the rest leaves room for the echo.
-live loudness = if singer.is_singing { 0.8 * (F64(@volume) / 100.0).powi(2) } else { 0.0 }
+live loudness = if voice.is_on { 0.8 * (F64(@volume) / 100.0).powi(2) } else { 0.0 }
 
 pub fn set_volume(percent: Percent) { @volume = percent }
 
@@ -62,7 +63,7 @@ task time_wait {
 }
 
 task wake_for_note {
-  run while singer.is_performing
+  run while voice.is_performing
 
   wake()
 }
@@ -83,7 +84,7 @@ task follow_singer {
   context = @audio else return
   rate = SampleRate.of(F64(context.sample_rate).to_int_clamped())
     else panic("Web Audio has no other sample rates")
-  var (voice, kept) = await sound.keep(context, () => Synth(rate), Synth.fill) else {
+  var (node, kept) = await sound.keep(context, () => Synth(rate), Synth.fill) else {
     // A context remembers a script that it couldn't load, so the next press starts with a new one.
     @has_failed = true
     await context.close() catch _ {}
@@ -91,8 +92,8 @@ task follow_singer {
     return
   }
 
-  voice.connect(context.destination)
-  add_echo(context, voice, rate)
+  node.connect(context.destination)
+  add_echo(context, node, rate)
   loop {
     (sent_sound, sent_loudness, sent_softening) = (copy singer.sound, @loudness, @softened_by)
     await kept.run((edit it) => it.aim(sent_sound, sent_loudness, sent_softening))
@@ -104,7 +105,7 @@ task follow_singer {
 }
 
 // The echo takes a moment to work out, so the voice starts without it.
-action add_echo(context: AudioContext, voice: AudioNode, rate: SampleRate) {
+action add_echo(context: AudioContext, node: AudioNode, rate: SampleRate) {
   skip if running
 
   ears = await work_out_echo(rate)
@@ -113,7 +114,7 @@ action add_echo(context: AudioContext, voice: AudioNode, rate: SampleRate) {
 
   room = ConvolverNode(context, buffer: bursts)
   softer = GainNode(context, gain: echo_gain)
-  voice.connect(room)
+  node.connect(room)
   room.connect(softer)
   softer.connect(context.destination)
 }

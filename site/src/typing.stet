@@ -2,7 +2,7 @@
 import browser
 import ./keyboard
 import ./keys { Key }
-import ./singer
+import ./voice
 
 // Keys go by their place in the home row, as a piano's do, whatever the layout prints on them.
 fn key_of(event: KeyEvent) -> Key? {
@@ -25,7 +25,7 @@ pub fn key_up(event: KeyEvent) { keyboard.release(key_of(event) else return) }
 task hush_on_escape {
   window.on_keydown(event => {
     if event.key != "Escape" { return }
-    if singer.is_performing or event.repeat { event.stop_propagation() }
-    singer.hush()
+    if voice.is_performing or event.repeat { event.stop_propagation() }
+    voice.hush()
   }, capture: true)
 }
