@@ -2,6 +2,7 @@ import icons { Icon }
 import ./hand
 import ./mouth { Amount, Mouth }
 import ./pitch { Drone }
+import ./player
 import ./singer
 import ./softening
 import ./speaker
@@ -19,7 +20,7 @@ pub view VoiceControls() {
     </button>
     <div class="segmented" role="group" aria-label="The drone's note">
       for drone in Drone.all {
-        <button aria-pressed={drone == singer.drone} on.click={singer.set_drone(drone)}>
+        <button aria-pressed={drone == singer.drone} on.click={player.set_drone(drone)}>
           {drone.label}
         </button>
       }

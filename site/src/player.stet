@@ -3,7 +3,9 @@ import browser
 import router
 import widgets/toasts
 import ./editor
+import ./keys { Voicing }
 import ./phrase { Phrase }
+import ./pitch { Drone }
 import ./recorder
 import ./singer
 import ./songs { Song }
@@ -20,9 +22,11 @@ pub live is_link_damaged = @link_text is not none and @linked is none
 pub var choice: Choice = if @linked is none { :song(:steppe) } else { :linked }
 pub var repeats = false
 
-// This is none while a tune waits for the sound.
-var position: Int? = none
-var so_far = Phrase()
+// The note that a tune is on, and what its notes since Play leave it to sing.
+data Progress { position: Int, phrase: Phrase }
+
+// This is none until a tune's first note, which may have to wait for the sound.
+var progress: Progress? = none
 
 pub live chosen = match @choice {
   :song(song) => song.tune()
@@ -31,25 +35,39 @@ pub live chosen = match @choice {
 }
 
 pub live is_playing = voice.lead == :tune
-pub live current_note: Int? = if @is_playing { @position } else { none }
+pub live current_note: Int? = if @is_playing { @progress?.position } else { none }
 
 // Setting a drone sounds it, so one that's chosen already is left alone.
 pub fn choose(to: Choice) {
   if to != @choice { editor.drop_pick() }
+  before = copy @chosen
   @choice = to
-  if @chosen.drone is some(own) and own != singer.drone { singer.set_drone(own) }
+  if @chosen != before { @progress = none }
+  if @chosen.drone is some(own) and own != singer.drone { set_drone(own) }
+}
+
+// A new drone can strike out the note that a tune is singing, or bring a later one back.
+pub fn set_drone(to: Drone) {
+  if @current_note is none { return singer.set_drone(to) }
+  singer.set_drone(to, due: due_over(to))
+  sound_or_silence()
 }
 
 pub fn toggle_repeat() { @repeats = not @repeats }
 
 pub fn toggle_play() {
-  if @is_playing { voice.leave_tune() } else { voice.follow_tune() }
+  if @is_playing { voice.leave_tune() } else { start() }
 }
 
 // The tune takes the lead first, so that its drone doesn't start the voice ahead of its first note.
 pub fn play_linked() {
-  if not @is_playing { voice.follow_tune() }
+  if not @is_playing { start() }
   choose(:linked)
+}
+
+fn start() {
+  @progress = none
+  voice.follow_tune()
 }
 
 // A key or a hand that takes over the mouth stops this too.
@@ -57,7 +75,7 @@ task play {
   run while @is_playing
   restart on @chosen
 
-  (@position, @so_far) = (none, Phrase())
+  @progress = none
   speaker.wake()
   if speaker.is_waking {
     voice.silence_tune()
@@ -65,13 +83,15 @@ task play {
   }
 
   // Each note ends at a time counted from the start, so that late timers don't slow the tune.
-  var due = Clock.monotonic()
+  var note_ends = Clock.monotonic(), phrase = Phrase()
   while not @chosen.notes.is_empty() {
-    for i, note in copy @chosen.notes {
-      @position = i
-      begin(note)
-      due += Duration.from_ms(note.milliseconds)
-      await sleep(due - Clock.monotonic())
+    for position, note in copy @chosen.notes {
+      phrase.add(note)
+      @progress = Progress { position, phrase }
+      if note.voicing is some(voicing) { _ = singer.sing(voicing, :note(note.milliseconds)) }
+      sound_or_silence()
+      note_ends += Duration.from_ms(note.milliseconds)
+      await sleep(note_ends - Clock.monotonic())
     }
 
     if not @repeats { break }
@@ -80,28 +100,11 @@ task play {
   voice.leave_tune()
 }
 
-fn begin(note: Note) {
-  @so_far.add(note)
-  if note.voicing is some(voicing) { _ = singer.sing(voicing, :note(note.milliseconds)) }
-  sustain_or_fall_silent()
-}
+fn due_over(drone: Drone) -> Voicing? { @progress?.phrase.sung_over(drone) }
 
-fn sustain_or_fall_silent() {
-  if @so_far.sung_over(singer.drone) is some(voicing) {
-    singer.sustain(voicing)
-    voice.sound_tune()
-  } else {
-    voice.silence_tune()
-  }
-}
-
-// A new drone can strike out the note that's being sung, or bring a later one back. This comes
-// after `play`, so that a tune that's chosen along with its drone has begun by now.
-task follow_drone {
-  run while @is_playing
-  restart on singer.drone
-
-  sustain_or_fall_silent()
+// A note that's struck out leaves the mouth on the one before, which sounds on if it's still due.
+fn sound_or_silence() {
+  if due_over(singer.drone) is none { voice.silence_tune() } else { voice.sound_tune() }
 }
 
 pub action copy_link() {

@@ -54,8 +54,9 @@ pub fn demonstrate(note: Voicing) {
   if sing(note, :press) { voice.rest() }
 }
 
-// The tongue moves with the drone, so that the whistle stays on the same overtone if it can.
-pub fn set_drone(to: Drone) {
+// The tongue moves with the drone, so that the whistle stays on the same overtone if it can. A
+// tune passes the note that it's due to sing over that drone, which is then gone to with no flick.
+pub fn set_drone(to: Drone, due: Voicing? = none) {
   if @course is none and voice.lead is not :hand(_) {
     @course = Voicing.of_mouth(@shape, @drone).map(note => Course { note })
   }
@@ -64,7 +65,7 @@ pub fn set_drone(to: Drone) {
   if to == @drone { return }
   @drone = to
   recorder.hear_move(:drifts)
-  if @aim is some(note) { refit(note) }
+  if (due else @aim) is some(note) { refit(note) }
 }
 
 // What the old mouth whistles over a new drone is only brushed, on the way back to the note. If the
@@ -75,11 +76,6 @@ fn refit(note: Voicing) {
   } else {
     @course = Course { note, trip: @course?.trip.map(it => Trip { ..it, is_brushing: true }) }
   }
-}
-
-// Keeps a tune on a note that has already begun, or goes back to it, with no flick.
-pub fn sustain(note: Voicing) {
-  if @aim != note { refit(note) }
 }
 
 // A hand moves the mouth at once, and takes it off its course.
