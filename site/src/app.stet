@@ -1,13 +1,13 @@
 import router
 import widgets/toasts
 import ./about { About }
+import ./audio
 import ./controls
 import ./head { Head }
 import ./key_row { KeyRow }
 import ./keyboard
 import ./readout { Readout }
 import ./recorder
-import ./speaker
 import ./stone { Stone }
 import ./tune_panel { LinkNotice, TunePanel }
 import ./typing
@@ -33,13 +33,13 @@ view Page() {
       </hgroup>
       <controls.VoiceControls/>
     </header>
-    if speaker.has_failed {
+    if audio.has_failed {
       <p class="alert warning" role="alert">
         "The sound couldn't start. It needs a connection, an https address and a browser with Web Audio."
       </p>
     }
     <p class="sound-notice" role="status">
-      if speaker.is_late { <span>"The sound is on its way…"</span> }
+      if audio.is_late { <span>"The sound is on its way…"</span> }
     </p>
     <LinkNotice/>
     <div class="stage">

@@ -2,6 +2,7 @@
 import browser
 import router
 import widgets/toasts
+import ./audio
 import ./editor
 import ./keys { Voicing }
 import ./phrase { Phrase }
@@ -9,7 +10,6 @@ import ./pitch { Drone }
 import ./recorder
 import ./singer
 import ./songs { Song }
-import ./speaker
 import ./tune { Note, Tune }
 import ./voice
 
@@ -76,11 +76,7 @@ task play {
   restart on @chosen
 
   @progress = none
-  speaker.wake()
-  if speaker.is_waking {
-    voice.silence_tune()
-    await until not speaker.is_waking
-  }
+  await audio.get_ready(() => voice.silence_tune())
 
   // Each note ends at a time counted from the start, so that late timers don't slow the tune.
   var note_ends = Clock.monotonic(), phrase = Phrase()

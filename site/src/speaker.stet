@@ -1,10 +1,12 @@
-// Plays whatever the singer sings. This is the only file that touches Web Audio.
+// Plays whatever the singer sings. Only this file and audio.stet touch Web Audio.
 import browser
 import sound
 import worker
+import ./audio
 import ./echo
 import ./singer
 import ./softening { Softening }
+import ./spectrum { Spectrum }
 import ./synth { SampleRate, Synth }
 import ./voice
 
@@ -15,18 +17,6 @@ const echo_gain = 0.35
 
 pub var volume: Percent = 70
 pub var softened_by: Softening = 0
-pub var has_failed = false
-
-// A browser allows sound only after a press, so this is made at the first one.
-var audio: AudioContext? = none
-var has_voice = false
-pub live is_waking = wake.running
-
-// A browser that isn't allowing sound yet can keep `wake` waiting after a key such as Escape. Once
-// the voice has loaded, that's a wait only for someone who wants to hear it.
-live is_awaited = @is_waking and (voice.is_performing or not @has_voice)
-var has_waited_long = false
-pub live is_late = @is_awaited and @has_waited_long
 
 // Squaring makes the slider's steps sound even, and the rest leaves room for the echo.
 live loudness = if voice.is_on { 0.8 * (F64(@volume) / 100.0).powi(2) } else { 0.0 }
@@ -35,73 +25,34 @@ pub fn set_volume(percent: Percent) { @volume = percent }
 
 pub fn soften(decibels: Softening) { @softened_by = decibels }
 
-// Ends when the voice can be heard, or the attempt has failed.
-pub action wake() {
-  overlap if running
+// All that the synthesizer is told.
+data Order { sound: Spectrum, loudness: F64, softening: Softening }
 
-  if @audio is none and window.supports("AudioContext") { @audio = AudioContext() }
-  context = @audio else {
-    @has_failed = true
-    return
-  }
+live order = Order { sound: singer.sound, loudness: @loudness, softening: @softened_by }
 
-  // If the device is busy now, the next press tries again.
-  if context.state != :running {
-    await context.resume() catch _ {}
-  }
+task run_synth {
+  run while audio.context is some(context)
 
-  await until @has_voice or @audio is none
-  @has_failed = context.state != :running
-}
-
-task time_wait {
-  run while @is_awaited
-
-  @has_waited_long = false
-  await sleep(300ms)
-  @has_waited_long = true
-}
-
-task wake_for_note {
-  run while voice.is_performing
-
-  wake()
-}
-
-fn next_press() { await Window.wait_for(["pointerup", "click", "keyup"]) }
-
-// A phone lets sound start only as a finger lifts, and suspends it again for a call.
-task wake_for_press {
-  loop {
-    await next_press()
-    wake()
-  }
-}
-
-task follow_singer {
-  run while @audio is not none
-
-  context = @audio else return
   rate = SampleRate.of(F64(context.sample_rate).to_int_clamped())
     else panic("Web Audio has no other sample rates")
-  var (node, kept) = await sound.keep(context, () => Synth(rate), Synth.fill) else {
-    // A context remembers a script that it couldn't load, so the next press starts with a new one.
-    @has_failed = true
-    await context.close() catch _ {}
-    @audio = none
-    return
-  }
+  var (node, kept) = await sound.keep(context, () => Synth(rate), Synth.fill)
+    else return await audio.give_up_loading(context)
 
   node.connect(context.destination)
   add_echo(context, node, rate)
+  var sent = await send_order(edit kept)
+  audio.finish_loading(context)
   loop {
-    (sent_sound, sent_loudness, sent_softening) = (copy singer.sound, @loudness, @softened_by)
-    await kept.run((edit it) => it.aim(sent_sound, sent_loudness, sent_softening))
-    @has_voice = true
-    await until singer.sound != sent_sound
-      or @loudness != sent_loudness
-      or @softened_by != sent_softening
+    await until @order != sent
+    sent = await send_order(edit kept)
   }
+}
+
+// Returns the order that was sent, which may be out of date by the time that it has arrived.
+fn send_order(edit kept: worker.Kept<Synth>) -> Order {
+  sent = copy @order
+  await kept.run((edit it) => it.aim(sent.sound, sent.loudness, sent.softening))
+  sent
 }
 
 // The echo takes a moment to work out, so the voice starts without it.
@@ -124,6 +75,6 @@ fn work_out_echo(rate: SampleRate) -> List<List<F32>> {
   loop {
     answer = await worker.run(() => List.filled_by(2, ear => echo.burst(rate, ear)))
     if answer is some(ears) { return ears }
-    await next_press()
+    await audio.next_press()
   }
 }
