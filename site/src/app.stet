@@ -12,9 +12,10 @@ import ./stone { Stone }
 import ./tune_panel { LinkNotice, TunePanel }
 import ./typing
 import ./voice
+import ./yours
 
 task protect_unsaved_work {
-  run while keyboard.has_unsaved_work or recorder.has_unsaved_work
+  run while keyboard.has_unsaved_work or yours.has_unsaved_work or recorder.has_unsaved_work
 
   await router.ask_before_leaving("Leave, and lose what hasn't been saved?")
 }

@@ -4,17 +4,18 @@ import ./recorder
 import ./singer
 import ./touch_up { Draft, Touch }
 import ./voice
+import ./yours
 
 pub var pick: Int? = none
 
 pub live is_open =
-  player.choice == :recorded and not recorder.is_recording and not recorder.saved.notes.is_empty()
+  player.choice == :recorded and not recorder.is_recording and not yours.saved.notes.is_empty()
 
 pub live draft = draft_at(@pick)
 
 fn draft_at(position: Int?) -> Draft? {
   at = try position
-  if 0 <= at < recorder.saved.notes.size { Draft { tune: recorder.saved, pick: at } } else { none }
+  if 0 <= at < yours.saved.notes.size { Draft { tune: yours.saved, pick: at } } else { none }
 }
 
 pub fn drop_pick() { @pick = none }
@@ -30,6 +31,6 @@ pub fn apply(touch: Touch) {
   after = before.touched(touch, singer.drone) else return
   voice.leave_tune()
   name = if before.picked().is_breath() { "a breath" } else { before.picked().name() }
-  if not recorder.revise(before.tune, after.tune, "{touch.verb} {name}.") { return drop_pick() }
+  if not yours.revise(before.tune, after.tune, "{touch.verb} {name}.") { return drop_pick() }
   if touch is not (:longer | :shorter) { pick_at(after.pick) }
 }

@@ -7,11 +7,11 @@ import ./editor
 import ./keys { Voicing }
 import ./phrase { Phrase }
 import ./pitch { Drone }
-import ./recorder
 import ./singer
 import ./songs { Song }
 import ./tune { Note, Tune }
 import ./voice
+import ./yours
 
 pub type Choice = song(Song) | recorded | linked
 
@@ -30,7 +30,7 @@ var progress: Progress? = none
 
 pub live chosen = match @choice {
   :song(song) => song.tune()
-  :recorded => recorder.saved
+  :recorded => yours.saved
   :linked => @linked else Tune {}
 }
 

@@ -8,6 +8,7 @@ import ./singer
 import ./songs { Song }
 import ./touch_panel { TouchPanel, focus_pick }
 import ./tune { Note, Tune }
+import ./yours
 
 // The tunes are at the foot of the page, so someone who came by a link is told at its top.
 pub view LinkNotice() {
@@ -25,7 +26,7 @@ pub view LinkNotice() {
 
 pub view TunePanel() {
   live is_recording = recorder.is_recording
-  live shown = recorder.so_far?.sketch(singer.drone) else player.chosen
+  live shown = recorder.recording?.sketch(singer.drone) else player.chosen
 
   <section>
     <div class="heading">
@@ -65,7 +66,7 @@ view Playback(is_disabled: Bool) {
     </button>
     <div class="segmented" role="group" aria-label="Tune">
       for song in Song.all { <Pick choice={:song(song)} title={song.title}/> }
-      if not recorder.saved.notes.is_empty() { <Pick choice={:recorded} title="Yours"/> }
+      if not yours.saved.notes.is_empty() { <Pick choice={:recorded} title="Yours"/> }
       if player.linked is not none { <Pick choice={:linked} title="Sent to you"/> }
     </div>
     <button
@@ -123,7 +124,7 @@ fn move_pick(event: KeyEvent, from: Size) {
   if event.ctrl or event.meta or event.alt { return }
   event.prevent_default()
   editor.pick_at(
-    list_keys.item_after(move, from, recorder.saved.notes.size, :stop, _ => true) else return
+    list_keys.item_after(move, from, yours.saved.notes.size, :stop, _ => true) else return
   )
   focus_pick()
 }
