@@ -1,8 +1,6 @@
-import json
 import random
 import test_tabs { BoundingBox, BrowserTab, css, open_blank_tab, open_tab, wait }
-import ./helpers { multiple_shown }
-import ./tune { Tune }
+import ./helpers { multiple_shown, roll, store_yours, stored_as }
 
 with test_tabs
 
@@ -22,8 +20,7 @@ test "the page fits a phone and a tablet, and its sliders stay put as the readou
 fn fullest_page(has_touch: Bool) -> BrowserTab {
   tab = open_blank_tab()
   if has_touch { tab.add_touch_screen() }
-  yours = Tune.parse("11.4000-0.30-19.30-4.30-8.4000") else panic("the tune is damaged")
-  tab.store(:local, "tune", json.encode(yours))
+  store_yours(tab, stored_as("11.4000-0.30-19.30-4.30-8.4000", drone: none))
   tab.visit("/?tune=8.400-9.400")
   tab.set_frame_rate(2)
   for button in ["Yours", "Pick 1: ×11, 4000 ms"] { tab.click(button) }
@@ -132,16 +129,16 @@ test "keys, drones, sliders and tunes keep the rules, in whatever order they're 
 type Effort = record | finish | play_note | save_key | fill_storage | empty_storage
 
 // The keys, and the recording that's under way or else the one that's kept.
-fn work_shown(tab: BrowserTab) -> (List<Text>, List<Text>) {
+fn work_shown(tab: BrowserTab) -> (List<Text>, Text) {
   pads = tab.texts(css(".pad"))
   if tab.is_visible("Finish") {
-    if tab.count(css(".roll li")) > 0 { return (pads, tab.texts(css(".roll li"))) }
+    if roll(tab) != "" { return (pads, roll(tab)) }
     tab.click("Finish")
   }
 
-  if not tab.is_visible("Yours") { return (pads, []) }
+  if not tab.is_visible("Yours") { return (pads, "") }
   tab.click("Yours")
-  (pads, tab.texts(css(".roll li")))
+  (pads, roll(tab))
 }
 
 test "leaving asks first just when it would lose work" {
@@ -180,7 +177,7 @@ test "Undo goes back through every change in a quick run of them, of keys or of 
   tab.set_frame_rate(5)
   for button in ["Record", "Sing overtone 14", "Finish"] { tab.click(button) }
 
-  var history: List<(List<Text>, List<Text>)> = [work_shown(tab)]
+  var history: List<(List<Text>, Text)> = [work_shown(tab)]
   for _ in 0..10 {
     letter = ["A", "K"][chance.below(2)]
     if not changes_keys {

@@ -1,7 +1,5 @@
 import test_tabs { BrowserTab, css, open_tab, wait }
-import ./helpers {
-  copied_link, is_sounding, multiple_shown, open_with_sound, sliders, whistle_shown,
-}
+import ./helpers { copied_link, hold, is_sounding, multiple_shown, playing, sliders, whistle_shown }
 import ./songs { Song }
 
 with test_tabs
@@ -45,9 +43,7 @@ test "the keys play as before while the slider is set and has the focus" {
 
 test "a song plays on in time when it's softened in its third note, and every note is named" {
   set_time_limit(120s)
-  tab = open_with_sound("/")
-  tab.set_frame_rate(20)
-  tab.click("Play")
+  tab = playing("/", frame_rate: 20)
   for i, note in Song.steppe.tune().notes {
     wait(100ms)
     if i == 2 { tab.type(soften, "4") }
@@ -73,9 +69,7 @@ test "softening adds nothing to a recording or its link, and keeps the pick" {
   wait(1s)
   tab.type(soften, "4")
   wait(1s)
-  tab.key_down("f")
-  wait(300ms)
-  tab.key_up("f")
+  hold(tab, "f", 300ms)
   wait(2s)
   tab.click("Finish")
   link = copied_link(tab)

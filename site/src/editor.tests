@@ -1,25 +1,13 @@
 import json
 import random
-import test_tabs { BrowserTab, css, open_blank_tab, open_tab, wait }
-import ./helpers { copied_link, drone_shown, is_sounding, load_sound, multiple_shown, sliders }
-import ./pitch { Drone }
+import test_tabs { BrowserTab, css, open_tab, wait }
+import ./helpers {
+  copied_link, drone_shown, heard, is_sounding, load_sound, roll, sliders, store_yours, stored_as,
+  with_yours,
+}
 import ./tune { Tune }
 
 with test_tabs
-
-fn stored_as(link: Str, drone: Drone = :c3) -> Text {
-  json.encode(Tune.from_link(link, drone.label) else panic("the link is damaged"))
-}
-
-// Opens the page with this stored, and chooses Yours.
-fn with_yours(stored: Str) -> BrowserTab {
-  tab = open_blank_tab()
-  tab.store(:local, "tune", stored)
-  tab.visit("/")
-  tab.set_frame_rate(10)
-  tab.click("Yours")
-  tab
-}
 
 fn stored_tune(tab: BrowserTab) -> Tune {
   json.try_decode<Tune>(tab.stored(:local, "tune") else "") else panic("no tune is stored")
@@ -72,7 +60,7 @@ test "each touch-up is stored at once, and Undo gives back the tune with its own
 
 test "a button is disabled at a limit, and a touch-up leaves the tune's own drone alone" {
   set_time_limit(120s)
-  tab = with_yours(stored_as("4.60-18.3980", drone: :d3))
+  tab = with_yours(stored_as("4.60-18.3980", drone: "D3"))
   press_note(tab, 1)
   expect disabled(tab) == "Previous, Lower"
   tab.click("Shorter")
@@ -113,7 +101,7 @@ test "a recording from before breaths keeps its notes and its drone, and can be 
   tab = with_yours(`{"notes":[` + notes + `],"drone":"d3"}`)
   press_note(tab, 2)
   tab.click("Longer")
-  expect json.encode(stored_tune(tab)) == stored_as("4.200-9.1050", drone: :d3)
+  expect json.encode(stored_tune(tab)) == stored_as("4.200-9.1050", drone: "D3")
   expect drone_shown(tab) == "D3"
 }
 
@@ -123,13 +111,13 @@ test "a note is sung when it's picked or its overtone changes, and nothing else 
   press_note(tab, 2)
   expect not is_sounding(tab)
   presses = [
-    ("Longer", ""), ("Next", "×10"), ("Shorter", ""), ("Lower", "×9"), ("Double", "×9"),
-    ("Add breath", ""), ("Remove", "×9"),
+    ("Longer", "silence"), ("Next", "×10"), ("Shorter", "silence"), ("Lower", "×9"),
+    ("Double", "×9"), ("Add breath", "silence"), ("Remove", "×9"),
   ]
-  for (button, heard) in presses {
+  for (button, sound) in presses {
     tab.click(button)
     wait(200ms)
-    expect heard == if is_sounding(tab) { multiple_shown(tab) } else { "" }
+    expect heard(tab) == sound
     wait(600ms)
   }
 }
@@ -157,7 +145,7 @@ test "the pick is dropped on Undo, Record, another tune or another tab's change,
     0 => undo(tab)
     1 => for button in ["Record", "Finish"] { tab.click(button) }
     2 => for button in ["Taps", "Yours"] { tab.click(button) }
-    else => tab.store(:local, "tune", stored_as("10.500-9.500"))
+    else => store_yours(tab, stored_as("10.500-9.500"))
   }
 
   expect pick_shown(tab) == "" and tab.is_visible("Press a note or a breath to touch it up.")
@@ -179,10 +167,10 @@ test "a touch-up and its Undo leave alone a tune that another tab stored while t
   tab = with_yours(stored_as("8.500-9.500"))
   press_note(tab, 2)
   tab.click("Longer")
-  tab.store(:local, "tune", stored_as("10.500-11.500"), is_heard: false)
+  store_yours(tab, stored_as("10.500-11.500"), is_heard: false)
   tab.click(each("Remove", "Undo"))
   expect stored_tune(tab).for_link() == "10.500-11.500" and pick_shown(tab) == ""
-  expect tab.texts(css(".roll li")) == ["10", "11"]
+  expect roll(tab) == "10 11"
 }
 
 test "two tabs can take turns at touching up" {
@@ -204,7 +192,7 @@ test "a tune that can't be stored can still be touched up, and leaving asks firs
   tab.set_storage_full(true)
   press_note(tab, 1)
   for button in ["Double", "Higher"] { tab.click(button) }
-  expect tab.texts(css(".roll li")) == ["8", "9"]
+  expect roll(tab) == "8 9"
   tab.reload()
   expect tab.browser_messages() == ["Leave site?"]
 }

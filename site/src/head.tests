@@ -1,7 +1,19 @@
-import test_tabs { css, open_tab, wait }
-import ./helpers { hertz_shown, multiple_shown, number_in, pull, sliders }
+import test_tabs { BrowserTab, css, open_tab, wait }
+import ./helpers { drag_tongue, hertz_shown, multiple_shown, number_in, sliders, take_tongue }
 
 with test_tabs
+
+// Where the two handles are at first, in millimeters. They're written out, so that these tests
+// check the picture's geometry, which `take_tongue` takes on trust.
+const tongue = (84.0, 22.0)
+const lip = (132.0, 34.0)
+
+// Presses on the head and moves the pointer. It doesn't let go.
+fn pull(tab: BrowserTab, from: (F64, F64), to: (F64, F64)) {
+  tab.point_at(css("#head"), from.0, from.1)
+  tab.pointer_down()
+  tab.point_at(css("#head"), to.0, to.1)
+}
 
 test "the mouth is drawn as 44 tubes, of which the last is as wide as the lips" {
   tab = open_tab("/")
@@ -12,7 +24,7 @@ test "the mouth is drawn as 44 tubes, of which the last is as wide as the lips" 
 
 test "dragging the tongue along the roof changes the whistle, and not the drone" {
   tab = open_tab("/")
-  pull(tab, (84.0, 22.0), (90.5, 15.0))
+  pull(tab, tongue, (90.5, 15.0))
   expect multiple_shown(tab) == "×10"
   tab.point_at(css("#head"), 80.0, 15.0)
   expect multiple_shown(tab) == "×7"
@@ -23,7 +35,7 @@ test "dragging the tongue along the roof changes the whistle, and not the drone"
 
 test "dragging the lower lip up closes the mouth" {
   tab = open_tab("/")
-  pull(tab, (132.0, 34.0), (132.0, 20.0))
+  pull(tab, lip, (132.0, 20.0))
   expect sliders(tab) == ["570", "1000", "0"]
   expect multiple_shown(tab) == "Muffled"
 }
@@ -39,11 +51,11 @@ test "a press moves nothing by itself, and nor does a pointer that has let go" {
 
 test "a second finger takes over from the first, until the touch is interrupted" {
   tab = open_tab("/")
-  tab.finger_down(css("#head"), 84.0, 22.0)
-  tab.finger_down(css("#head"), 132.0, 34.0, finger: 2)
-  tab.finger_move(css("#head"), 84.0, 60.0)
+  tab.finger_down(css("#head"), tongue.0, tongue.1)
+  tab.finger_down(css("#head"), lip.0, lip.1, finger: 2)
+  tab.finger_move(css("#head"), tongue.0, 60.0)
   tab.finger_up()
-  tab.finger_move(css("#head"), 132.0, 60.0, finger: 2)
+  tab.finger_move(css("#head"), lip.0, 60.0, finger: 2)
   expect sliders(tab) == ["570", "1000", "1000"]
   expect tab.count(css("#head.held")) == 1
   tab.cancel_touch()
@@ -67,7 +79,8 @@ test "ripples leave the lips only while they're open and the voice is on" {
 
 test "a tongue that's let go between overtones settles on the nearer" {
   tab = open_tab("/")
-  pull(tab, (84.0, 22.0), (86.2, 15.0))
+  take_tongue(tab)
+  drag_tongue(tab, 625)
   wait(1s)
   expect multiple_shown(tab) == "None"
   tab.pointer_up()
@@ -93,7 +106,7 @@ test "a tongue that's pressed and let go settles on an overtone that's up to 3 m
   tab.click(drone)
   tab.type("Tongue forward", reach)
   tab.type("Tongue up", lift)
-  pull(tab, (84.0, 22.0), (84.0, 22.0))
+  take_tongue(tab)
   tab.pointer_up()
   wait(300ms)
   expect sliders(tab) == [settled, lift, "400"] and hertz_shown(tab) == named

@@ -1,5 +1,5 @@
 import test_tabs { BrowserTab, css, open_blank_tab, open_tab, wait }
-import ./helpers { is_sounding, load_sound, multiple_shown, sliders }
+import ./helpers { hold, is_sounding, load_sound, multiple_shown, record, sliders }
 
 with test_tabs
 
@@ -183,9 +183,7 @@ test "a held key that has gone out of reach gives way to an older one" {
 test "a tune doesn't light a key that a new drone has put out of reach" {
   tab = with_fifth_on_l()
   load_sound(tab)
-  tab.click("Record")
-  tab.press("l")
-  tab.click("Finish")
+  record(tab, ["l"])
   tab.click("Play")
   expect tab.texts(css(".down b")) == ["L"]
   tab.click("A2")
@@ -285,9 +283,7 @@ test "a press breaks the whistle just when it repeats the overtone, whatever pla
 
 test "each of six quick taps is named" {
   tab = open_tab("/")
-  tab.key_down("a")
-  wait(500ms)
-  tab.key_up("a")
+  hold(tab, "a", 500ms)
   for _ in 0..3 {
     for (letter, multiple) in [("j", "×12"), ("a", "×6")] {
       tab.key_down(letter)

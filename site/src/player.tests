@@ -1,8 +1,8 @@
 import random
 import test_tabs { BrowserTab, css, open_tab, wait }
 import ./helpers {
-  copied_link, drone_shown, hertz_shown, is_flicking, is_sounding, load_sound, multiple_shown,
-  open_with_sound, sliders, struck_out, whistle_shown,
+  copied_link, drone_shown, golden_numbers, heard, hertz_shown, is_flicking, is_sounding,
+  load_sound, multiple_shown, open_with_sound, playing, roll, sliders, struck_out, whistle_shown,
 }
 
 with test_tabs
@@ -10,18 +10,12 @@ with test_tabs
 // Taps is 104 beats of 170 ms.
 const taps_length = 17680ms
 
-fn playing_taps() -> BrowserTab {
-  tab = open_with_sound("/")
-  tab.set_frame_rate(20)
-  tab.click("Taps")
-  tab.click("Play")
-  tab
-}
+fn playing_taps() -> BrowserTab { playing("/", after: ["Taps"], frame_rate: 20) }
 
 test "a tune moves the mouth, the keys and the roll in time, and then ends" {
   set_time_limit(120s)
   tab = playing_taps()
-  expect tab.texts(css(".roll li"))[..6] == ["6", "6", "8", "6", "8", "10"]
+  expect roll(tab).starts_with("6 6 8 6 8 10 ")
   wait(400ms)
   expect multiple_shown(tab) == "×6" and tab.texts(css(".down b")) == ["A"]
   wait(3100ms)
@@ -36,11 +30,7 @@ test "a tune moves the mouth, the keys and the roll in time, and then ends" {
 test "at 30 frames a second, every note of a song is named before the next begins" {
   set_time_limit(180s)
   song = Song.all[each(0..Song.all.size)]
-  tab = open_with_sound("/")
-  tab.set_frame_rate(30)
-  tab.click("A2")
-  tab.click(song.title)
-  tab.click("Play")
+  tab = playing("/", after: ["A2", song.title], frame_rate: 30)
   for i, note in song.tune().notes {
     wait(Duration.from_ms(note.milliseconds - 1))
     expect tab.count(css(".current:nth-child({i + 1})")) == 1
@@ -97,7 +87,7 @@ test "the roll draws longer notes wider, and higher ones higher" {
 test "a copied link plays the same tune for someone else" {
   tab = playing_taps()
   friend = open_with_sound(copied_link(tab), browser: "friend")
-  expect friend.texts(css(".roll li")) == tab.texts(css(".roll li"))
+  expect roll(friend) == roll(tab)
   friend.click("Ode to Joy")
   friend.click("Hear it")
   wait(400ms)
@@ -112,7 +102,7 @@ test "a damaged link says so, and the songs are still there" {
 
 test "a note that's out of reach is struck out, and the one before it is held" {
   tab = open_with_sound("/?tune=9.400-4.400-10.400")
-  expect tab.texts(css(".unreachable")) == ["4"]
+  expect struck_out(tab) == "4"
   tab.click("Hear it")
   wait(700ms)
   expect multiple_shown(tab) == "×9"
@@ -131,10 +121,8 @@ test "a link plays a high overtone that its sender found by hand" {
 }
 
 test "each note of a quick passage is named in its own time, and the tempo is kept" {
-  tab = open_with_sound("/?tune=6.500-12.120-6.120-12.120-12.120-8.500")
-  tab.set_frame_rate(30)
-  tab.click(each("C3", "A2", "B2", "D3"))
-  tab.click("Play")
+  drone = each("C3", "A2", "B2", "D3")
+  tab = playing("/?tune=6.500-12.120-6.120-12.120-12.120-8.500", after: [drone], frame_rate: 30)
   for (overtone, length) in [(6, 500), (12, 120), (6, 120), (12, 120), (12, 120), (8, 500)] {
     wait(Duration.from_ms(length - 1))
     expect multiple_shown(tab) == "×{overtone}" and tab.is_visible("Stop")
@@ -143,8 +131,6 @@ test "each note of a quick passage is named in its own time, and the tempo is ke
 
   expect tab.is_visible("Play")
 }
-
-fn golden_numbers(tab: BrowserTab) -> List<Text> { tab.texts(css(".numbers button")) }
 
 test "any note in reach that lasts 100 ms is named before the next, at 30 frames a second or more" {
   set_time_limit(120s)
@@ -243,16 +229,9 @@ test "an old link has no drone, and leaves the chosen one alone" {
 
 const with_breath = "/?tune=8.500-0.1000-8.500&drone=D3"
 
-fn playing(link: Str, frame_rate: Int = 10) -> BrowserTab {
-  tab = open_with_sound(link)
-  tab.set_frame_rate(frame_rate)
-  tab.click("Play")
-  tab
-}
-
 test "in a breath the voice stops, the mouth stays and the tune plays on, to a note with no flick" {
   tab = playing(with_breath)
-  expect tab.texts(css(".roll li")) == ["8", "breath", "8"] and struck_out(tab) == ""
+  expect roll(tab) == "8 breath 8" and struck_out(tab) == ""
   wait(499ms)
   expect is_sounding(tab)
   mouth = sliders(tab)
@@ -360,10 +339,6 @@ test "a tune that ends as it begins flicks when it repeats, but not when it's pl
   expect is_flicking(tab)
 }
 
-fn heard(tab: BrowserTab) -> Text {
-  if is_sounding(tab) { multiple_shown(tab) } else { "silence" }
-}
-
 test "a drone that strikes out the current note brings back the one before, and the tune keeps its time" {
   set_time_limit(120s)
   tab = playing("/?tune=8.500-5.4000-8.500&drone=C3")
@@ -440,9 +415,8 @@ test "a tune sings its latest note that's in reach, back to Play or a breath, wh
   var chance = random.new(each(1..=4)), reach = copy reaches[2], played = List<Int>()
   var overtones = [0, 4, 4, 5, 8, 18, 19, 19]
   chance.shuffle(edit overtones)
-  tab = open_with_sound("/?tune={overtones.map(it => "{it}.1000").join("-")}")
-  tab.set_frame_rate(5)
-  for button in ["Sing overtone 12", "Repeat", "Play"] { tab.click(button) }
+  link = "/?tune={overtones.map(it => "{it}.1000").join("-")}"
+  tab = playing(link, after: ["Sing overtone 12", "Repeat"], frame_rate: 5)
 
   // The drone changes in the middle of each note, and sometimes in its glide too.
   for step in 0..2 * overtones.size {
@@ -463,9 +437,7 @@ test "a tune sings its latest note that's in reach, back to Play or a breath, wh
 }
 
 test "a tune that's chosen in place of one that's playing holds none of its notes" {
-  tab = open_with_sound("/?tune=4.1000-5.500&drone=C3")
-  tab.set_frame_rate(10)
-  for button in ["A2", "Taps", "Play"] { tab.click(button) }
+  tab = playing("/?tune=4.1000-5.500&drone=C3", after: ["A2", "Taps"])
   wait(300ms)
   expect heard(tab) == "×6"
   tab.click(each("Sent to you", "Hear it"))
@@ -499,9 +471,7 @@ test "Escape or leaving the tab cancels a tune that's waiting for the sound" {
 }
 
 test "with the drone held, a struck-out first note leaves the mouth as it was, and the last sounds on" {
-  tab = open_with_sound("/?tune=4.2000-5.500&drone=C3")
-  tab.set_frame_rate(10)
-  for button in ["Hold the drone", "Play"] { tab.click(button) }
+  tab = playing("/?tune=4.2000-5.500&drone=C3", after: ["Hold the drone"])
   wait(1s)
   expect heard(tab) == "×8" and sliders(tab) == ["570", "1000", "400"]
   wait(1400ms)

@@ -1,6 +1,6 @@
 import random
 import test_tabs { BrowserTab, css, open_tab, wait }
-import ./helpers { pull, whistle_shown }
+import ./helpers { drag_tongue, take_tongue, whistle_shown }
 
 with test_tabs
 
@@ -63,7 +63,7 @@ test "a mouth is told that it's nearly there just when letting go of its tongue 
     })
 
     ["None yet", hint] = tab.texts(css("#whistle dd")) else continue
-    pull(tab, (84.0, 22.0), (84.0, 22.0))
+    take_tongue(tab)
     tab.pointer_up()
     wait(400ms)
     expect hint == if whistle_shown(tab) == "None yet" { further } else { nearly }
@@ -75,7 +75,8 @@ test "a mouth is told that it's nearly there just when letting go of its tongue 
 
 test "the hint follows a tongue that's still being dragged, and a change of drone" {
   tab = open_tab("/")
-  pull(tab, (84.0, 22.0), (86.2, 15.0))
+  take_tongue(tab)
+  drag_tongue(tab, 625)
   expect tab.texts(css("#whistle dd")) == ["None yet", nearly]
   tab.pointer_up()
   shape_mouth(tab, Mouth { reach: 225, lift: 1000, lips: 285 })

@@ -1,25 +1,12 @@
 import test_tabs { BrowserTab, css, open_blank_tab, open_tab, wait }
-import ./anatomy
-import ./mouth { Amount, Mouth }
 import ./helpers {
-  copied_link, drone_shown, hertz_shown, is_sounding, load_sound, multiple_shown, open_with_sound,
-  sliders, struck_out,
+  copied_link, drag_tongue, drone_shown, golden_numbers, hertz_shown, hold, is_sounding, load_sound,
+  multiple_shown, open_with_sound, record, roll, sliders, store_yours, stored_as, struck_out,
+  take_tongue,
 }
+import ./mouth { Amount }
 
 with test_tabs
-
-fn record(tab: BrowserTab, letters: [Str]) {
-  tab.set_frame_rate(10)
-  tab.click("Record")
-  for letter in letters {
-    tab.press(letter)
-    wait(500ms)
-  }
-
-  tab.click("Finish")
-}
-
-fn roll(tab: BrowserTab) -> Text { tab.texts(css(".roll li")).join(" ") }
 
 test "a recording outlasts a reload, and plays its own mouths in time" {
   set_time_limit(120s)
@@ -109,11 +96,9 @@ test "the browser asks before a reload throws away a recording that's under way"
   expect tab.browser_messages() == ["Leave site?"]
 }
 
-// A tab that's frozen in the background doesn't hear what another saves.
 test "Undo brings back a tune that another tab recorded while this one was frozen" {
   tab = open_tab("/")
-  theirs = `{"notes":[{"voicing":{"overtone":9},"milliseconds":500}]}`
-  tab.store(:local, "tune", theirs, is_heard: false)
+  store_yours(tab, stored_as("9.500", drone: none), is_heard: false)
   record(tab, ["j"])
   tab.click("Undo")
   expect roll(tab) == "9"
@@ -150,14 +135,14 @@ test "a recording keeps its drone, whichever is chosen afterward" {
 // The frequency of each note of the tune that has just begun, whose notes are 200 ms long.
 fn pitches_played(tab: BrowserTab) -> List<Text> {
   tab.set_frame_rate(20)
-  var heard = List<Text>()
+  var pitches = List<Text>()
   for _ in 0..tab.count(css(".roll li")) {
     wait(199ms)
-    heard.push(hertz_shown(tab))
+    pitches.push(hertz_shown(tab))
     wait(1ms)
   }
 
-  heard
+  pitches
 }
 
 test "a tune comes back at the pitches that were played, over any drone and by every way back" {
@@ -166,7 +151,7 @@ test "a tune comes back at the pitches that were played, over any drone and by e
   tab = open_tab("/")
   tab.set_frame_rate(20)
   for button in [other, "Record", drone] { tab.click(button) }
-  golden = tab.texts(css(".numbers button"))
+  golden = golden_numbers(tab)
   var played = List<Text>()
   for overtone in [golden[0], golden[4], golden[golden.size - 1]] {
     tab.click("Sing overtone {overtone}")
@@ -198,7 +183,7 @@ test "a recording that was stored without a drone has all its notes, and leaves 
     `{"voicing":{"overtone":9},"milliseconds":500}`,
     `{"voicing":{"overtone":13,"shape":{"reach":570,"lift":1000,"lips":1000}},"milliseconds":1000}`,
   ]
-  tab.store(:local, "tune", `{"notes":[` + notes.join(",") + "]}")
+  store_yours(tab, `{"notes":[` + notes.join(",") + "]}")
   tab.visit("/")
   tab.click("A2")
   tab.click("Yours")
@@ -228,12 +213,6 @@ test "a recording takes the drone that it's finished over, and finishing it make
   tab.click("A2")
   tab.click("Yours")
   expect drone_shown(tab) == "B2"
-}
-
-fn hold(tab: BrowserTab, letter: Str, time: Duration) {
-  tab.key_down(letter)
-  wait(time)
-  tab.key_up(letter)
 }
 
 // Keys are notes at once, so these need few frames.
@@ -324,16 +303,6 @@ fn recording_from(reach: Amount, lips: Amount) -> BrowserTab {
   tab
 }
 
-fn point_at_tongue(tab: BrowserTab, reach: Amount) {
-  handle = anatomy.handle(Mouth { reach, lift: 1000, lips: 400 }, :tongue)
-  tab.point_at(css("#head"), handle.x, handle.y)
-}
-
-fn take_tongue(tab: BrowserTab, reach: Amount) {
-  point_at_tongue(tab, reach)
-  tab.pointer_down()
-}
-
 fn finished_after(tab: BrowserTab, time: Duration) -> Text {
   wait(time)
   tab.click("Finish")
@@ -343,14 +312,14 @@ fn finished_after(tab: BrowserTab, time: Duration) -> Text {
 test "dragging makes a note of each overtone that it stays on" {
   set_time_limit(120s)
   tab = recording_from(310, 400)
-  take_tongue(tab, 310)
+  take_tongue(tab)
   moves: List<(Duration, Amount, Text)> = [
     (500ms, 455, "×7"), (100ms, 565, "×8"), (400ms, 615, "None"), (100ms, 565, "×8"),
     (400ms, 615, "None"), (200ms, 565, "×8"), (300ms, 655, "×9"),
   ]
   for (pause, reach, multiple) in moves {
     wait(pause)
-    point_at_tongue(tab, reach)
+    drag_tongue(tab, reach)
     expect multiple_shown(tab) == multiple
   }
 
@@ -366,9 +335,9 @@ test "dragging makes a note of each overtone that it stays on" {
 
 test "dragging with the lips shut keeps nothing" {
   tab = recording_from(310, 0)
-  take_tongue(tab, 310)
+  take_tongue(tab)
   wait(300ms)
-  point_at_tongue(tab, 565)
+  drag_tongue(tab, 565)
   wait(300ms)
   tab.pointer_up()
   tab.click("Finish")
@@ -391,7 +360,7 @@ test "a slider makes a note, which plays back with its own mouth" {
 test "a hand that takes over from a key carries on with its note" {
   tab = recording_from(570, 400)
   hold(tab, "a", 500ms)
-  take_tongue(tab, 310)
+  take_tongue(tab)
   wait(1s)
   tab.pointer_up()
   expect finished_after(tab, 2s) == "6.2200&drone=C3"
@@ -400,7 +369,7 @@ test "a hand that takes over from a key carries on with its note" {
 test "a tongue that settles on an overtone makes a note, unless Escape has stopped the voice" {
   set_time_limit(120s)
   tab = recording_from(615, 400)
-  take_tongue(tab, 615)
+  take_tongue(tab)
   wait(300ms)
   expect multiple_shown(tab) == "None"
   tab.pointer_up()
@@ -413,7 +382,7 @@ test "a tongue that settles on an overtone makes a note, unless Escape has stopp
 test "a drone makes no note, whether it's changed under a hand, pressed again or held" {
   set_time_limit(120s)
   tab = recording_from(730, 400)
-  take_tongue(tab, 730)
+  take_tongue(tab)
   wait(300ms)
   tab.press_in("A2", "enter")
   wait(300ms)
@@ -431,7 +400,7 @@ test "a hand that's holding a note when Record is pressed is heard from then, an
   set_time_limit(120s)
   tab = open_tab("/")
   tab.set_frame_rate(10)
-  take_tongue(tab, 570)
+  take_tongue(tab)
   wait(300ms)
   tab.press_in("Record", "enter")
   wait(200ms)

@@ -1,7 +1,8 @@
 import random
 import test_tabs { BrowserTab, becomes_true, css, open_tab, wait }
 import ./helpers {
-  copied_link, is_flicking, is_sounding, load_sound, multiple_shown, pull, sliders, whistle_shown,
+  copied_link, drag_tongue, is_flicking, is_sounding, load_sound, multiple_shown, sliders, take_lip,
+  take_tongue, whistle_shown,
 }
 
 with test_tabs
@@ -60,7 +61,8 @@ test "however a whistle was found, any run of drones keeps it, and the first giv
       ("×13", "570 1000 1000")
     }
     1 => {
-      pull(tab, (84.0, 22.0), (86.2, 15.0))
+      take_tongue(tab)
+      drag_tongue(tab, 625)
       tab.pointer_up()
       ("×9", "655 1000 400")
     }
@@ -111,7 +113,7 @@ test "a press glides for 80 ms, and a change of drone or a settling tongue takes
     else => {
       tab.click("A2")
       tab.type("Tongue forward", "0")
-      pull(tab, (84.0, 22.0), (84.0, 22.0))
+      take_tongue(tab)
       tab.pointer_up()
       (48ms, "40")
     }
@@ -141,7 +143,7 @@ test "a key flicks after the lip and over a held drone, but not with the voice o
   tab = open_tab("/")
   way = each(0..3)
   if way == 0 {
-    pull(tab, (132.0, 34.0), (132.0, 34.0))
+    take_lip(tab)
     wait(300ms)
     tab.pointer_up()
   } else if way == 1 {
@@ -186,7 +188,7 @@ fn bring_about(tab: BrowserTab, before: Before) {
     :golden_number => tab.click("Sing overtone 8")
     :tune => for button in ["Play", "Stop"] { tab.click(button) }
     :slider => tab.type("Lips open", "410")
-    :held_tongue => pull(tab, (84.0, 22.0), (84.0, 22.0))
+    :held_tongue => take_tongue(tab)
     :held_drone => tab.click("Hold the drone")
     :new_drone => tab.click("A2")
     :stranded_by_drone => {
@@ -201,7 +203,7 @@ fn bring_about(tab: BrowserTab, before: Before) {
     }
     :settling_on_it => {
       tab.type("Tongue forward", "615")
-      pull(tab, (84.0, 22.0), (84.0, 22.0))
+      take_tongue(tab)
       tab.pointer_up()
       expect multiple_shown(tab) == "None"
     }

@@ -1,6 +1,5 @@
-import random
 import test_tabs { BrowserTab, css, open_tab, wait }
-import ./helpers { multiple_shown, number_in }
+import ./helpers { golden_numbers, multiple_shown, number_in }
 
 with test_tabs
 
@@ -76,7 +75,7 @@ test "every golden number sings its own overtone, over every drone" {
   tab = open_tab("/")
   tab.set_frame_rate(5)
   tab.click(drone)
-  expect tab.texts(css(".numbers button")).join(" ") == golden
+  expect golden_numbers(tab).join(" ") == golden
   for overtone in golden.words() {
     tab.click("Sing overtone {overtone}")
     wait(500ms)
@@ -89,7 +88,7 @@ test "any run of keys and golden numbers names each on the first frame after 80 
   tab = open_tab("/")
   tab.set_frame_rate(50)
   tab.click(each("A2", "B2", "C3", "D3"))
-  golden = tab.texts(css(".numbers button"))
+  golden = golden_numbers(tab)
   var chance = random.new(golden.size)
   for _ in 0..20 {
     overtone = golden[chance.below(golden.size)]
