@@ -38,7 +38,7 @@ test "a vowel is left as it is" {
 // The rarest overtones need a tongue that's almost at the roof.
 test "every overtone that a hand can find has a learned mouth" {
   set_time_limit(120s)
-  (drone, lift) = (Drone.all[each(0..Drone.all.size)], each(1000, 960))
+  (drone, lift) = (each(Drone.all), each(1000, 960))
   for reach in 0..=1000 by 20 {
     for lips in 0..=1000 by 10 {
       whistle = Spectrum.of_mouth(Mouth { reach, lift, lips }, drone).whistle() else continue

@@ -135,17 +135,19 @@ test "picking or changing stops the playing" {
   }
 }
 
+type Interruption = undo | recording | other_tune | other_tab
+
 test "the pick is dropped on Undo, Record, another tune or another tab's change, and not otherwise" {
   set_time_limit(120s)
   tab = with_yours(stored_as("8.500-9.500"))
   press_note(tab, 1)
   for button in ["Longer", "Yours", "A2", "Play", "Stop"] { tab.click(button) }
   expect pick_shown(tab) == "×8, 550 ms 1 of 2"
-  match each(0..4) {
-    0 => undo(tab)
-    1 => for button in ["Record", "Finish"] { tab.click(button) }
-    2 => for button in ["Taps", "Yours"] { tab.click(button) }
-    else => store_yours(tab, stored_as("10.500-9.500"))
+  match each(Interruption.all) {
+    :undo => undo(tab)
+    :recording => for button in ["Record", "Finish"] { tab.click(button) }
+    :other_tune => for button in ["Taps", "Yours"] { tab.click(button) }
+    :other_tab => store_yours(tab, stored_as("10.500-9.500"))
   }
 
   expect pick_shown(tab) == "" and tab.is_visible("Press a note or a breath to touch it up.")

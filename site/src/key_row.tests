@@ -20,17 +20,19 @@ fn tap_at(tab: BrowserTab, button: Str, from_left: fn(F64) -> F64) {
 
 fn overtones(tab: BrowserTab) -> Text { tab.texts(css(".pad strong, .vacant small")).join(" ") }
 
+type Tap = middle_of_clear | edge_of_clear | edge_of_save
+
 test "on a phone, a tap on Clear or Save changes just its own key, even at the button's edge" {
   set_time_limit(120s)
   tab = on_phone(each(320, 360, 375, 390, 412))
-  for tap in 0..3 {
+  for tap in Tap.all {
     match tap {
-      0 => tap_at(tab, "Clear A", width => width / 2.0)
-      1 => tap_at(tab, "Clear A", width => width - 2.0)
-      else => tap_at(tab, "Save to S", _ => 2.0)
+      :middle_of_clear => tap_at(tab, "Clear A", width => width / 2.0)
+      :edge_of_clear => tap_at(tab, "Clear A", width => width - 2.0)
+      :edge_of_save => tap_at(tab, "Save to S", _ => 2.0)
     }
 
-    changed = if tap < 2 { "Empty ×7" } else { "×6 ×8" }
+    changed = if tap == :edge_of_save { "×6 ×8" } else { "Empty ×7" }
     expect overtones(tab) == "{changed} ×8 ×9 ×10 ×11 ×12 Empty Empty"
     expect not tab.overflows_horizontally(css("html"))
     tab.store(:local, "keys", none)

@@ -190,14 +190,16 @@ test "a tune doesn't light a key that a new drone has put out of reach" {
   expect tab.count(css(".down")) == 0 and tab.is_visible("Stop")
 }
 
+type Loss = undone | cleared_elsewhere | replaced_elsewhere
+
 test "a held key is let go when Undo or another tab takes its overtone away" {
   (tab, other) = (open_tab("/"), open_tab("/"))
   tab.click("Save to A")
   tab.key_down("a")
-  match each(0..3) {
-    0 => tab.click("Undo")
-    1 => other.click("Clear A")
-    else => {
+  match each(Loss.all) {
+    :undone => tab.click("Undo")
+    :cleared_elsewhere => other.click("Clear A")
+    :replaced_elsewhere => {
       other.type("Tongue forward", "730")
       other.click("Save to A")
     }

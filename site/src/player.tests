@@ -29,7 +29,7 @@ test "a tune moves the mouth, the keys and the roll in time, and then ends" {
 // The tongue has the farthest to go over A2.
 test "at 30 frames a second, every note of a song is named before the next begins" {
   set_time_limit(180s)
-  song = Song.all[each(0..Song.all.size)]
+  song = each(Song.all)
   tab = playing("/", after: ["A2", song.title], frame_rate: 30)
   for i, note in song.tune().notes {
     wait(Duration.from_ms(note.milliseconds - 1))
@@ -57,13 +57,15 @@ test "Repeat starts the tune again" {
   expect tab.count(css(".current:first-child")) == 1
 }
 
+type Ending = key | slider | escape | stop
+
 test "a key, a slider, Escape and Stop each end a tune" {
   tab = playing_taps()
-  match each(0..4) {
-    0 => tab.press("g")
-    1 => tab.type("Lips open", "0")
-    2 => tab.press("escape")
-    else => tab.click("Stop")
+  match each(Ending.all) {
+    :key => tab.press("g")
+    :slider => tab.type("Lips open", "0")
+    :escape => tab.press("escape")
+    :stop => tab.click("Stop")
   }
 
   wait(1s)
@@ -261,13 +263,15 @@ test "Stop, Record, Hear it and another drone make no sound in a breath" {
   expect is_sounding(tab) == plays_on
 }
 
+type Takeover = key | golden_number | slider
+
 test "a key, a golden number or a slider takes over in a breath, and sounds" {
   tab = playing(with_breath)
   wait(1s)
-  match each(0..3) {
-    0 => tab.press("g")
-    1 => tab.click("Sing overtone 10")
-    else => tab.type("Lips open", "500")
+  match each(Takeover.all) {
+    :key => tab.press("g")
+    :golden_number => tab.click("Sing overtone 10")
+    :slider => tab.type("Lips open", "500")
   }
 
   expect is_sounding(tab) and tab.is_visible("Play")

@@ -49,11 +49,11 @@ test "a tongue that's far from any whistle isn't told that it's nearly there" {
 
 test "a mouth is told that it's nearly there just when letting go of its tongue finds a whistle" {
   set_time_limit(120s)
-  drone = each(0..4)
+  drone = each(Drone.all)
   tab = open_tab("/")
   tab.set_frame_rate(5)
-  tab.click(["A2", "B2", "C3", "D3"][drone])
-  var chance = random.new(drone), hints = Set<Text>()
+  tab.click(drone.label)
+  var chance = random.new(Int(drone)), hints = Set<Text>()
   for _ in 0..20 {
     // These are the mouths that get none of the other hints.
     shape_mouth(tab, Mouth {

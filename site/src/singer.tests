@@ -51,26 +51,28 @@ test "the whistle keeps its multiple when two drones are chosen in quick success
   expect multiple_shown(tab) == "×8"
 }
 
+type FoundBy = slider | dragging | golden_number | key
+
 test "however a whistle was found, any run of drones keeps it, and the first gives its mouth back" {
   set_time_limit(120s)
   tab = open_tab("/")
   tab.set_frame_rate(20)
-  (multiple, mouth) = match each(0..4) {
-    0 => {
+  (multiple, mouth) = match each(FoundBy.all) {
+    :slider => {
       tab.type("Lips open", "1000")
       ("×13", "570 1000 1000")
     }
-    1 => {
+    :dragging => {
       take_tongue(tab)
       drag_tongue(tab, 625)
       tab.pointer_up()
       ("×9", "655 1000 400")
     }
-    2 => {
+    :golden_number => {
       tab.click("Sing overtone 10")
       ("×10", "730 1000 400")
     }
-    else => {
+    :key => {
       tab.press("f")
       ("×9", "655 1000 400")
     }
@@ -92,25 +94,27 @@ test "however a whistle was found, any run of drones keeps it, and the first giv
   expect sliders(tab).join(" ") == mouth
 }
 
+type Cause = key | golden_number | new_drone | settling
+
 test "a press glides for 80 ms, and a change of drone or a settling tongue takes its time" {
   tab = open_tab("/")
   tab.set_frame_rate(1000)
 
   // They go from 570 to 840, from 570 to 425, and from 0 to 75.
-  (half_of_glide, halfway) = match each(0..4) {
-    0 => {
+  (half_of_glide, halfway) = match each(Cause.all) {
+    :key => {
       tab.press("j")
       (40ms, "705")
     }
-    1 => {
+    :golden_number => {
       tab.click("Sing overtone 12")
       (40ms, "705")
     }
-    2 => {
+    :new_drone => {
       tab.click("A2")
       (55ms, "495")
     }
-    else => {
+    :settling => {
       tab.click("A2")
       tab.type("Tongue forward", "0")
       take_tongue(tab)
@@ -139,20 +143,24 @@ test "a key flicks when it repeats a slider's note, and both are recorded" {
   expect copied_link(tab) == "/?tune=8.400-8.1000&drone=C3"
 }
 
+type Prelude = lip | held_drone | silence
+
 test "a key flicks after the lip and over a held drone, but not with the voice off" {
   tab = open_tab("/")
-  way = each(0..3)
-  if way == 0 {
-    take_lip(tab)
-    wait(300ms)
-    tab.pointer_up()
-  } else if way == 1 {
-    tab.click("Hold the drone")
+  prelude = each(Prelude.all)
+  match prelude {
+    :lip => {
+      take_lip(tab)
+      wait(300ms)
+      tab.pointer_up()
+    }
+    :held_drone => tab.click("Hold the drone")
+    :silence => {}
   }
 
   expect multiple_shown(tab) == "×8"
   tab.press("d")
-  expect is_flicking(tab) == (way < 2)
+  expect is_flicking(tab) == (prelude != :silence)
 }
 
 // What the voice may be doing when a note begins, and whether that note is then a repeat.
@@ -239,7 +247,7 @@ fn bring_about(tab: BrowserTab, before: Before) {
 
 test "any note flicks just when the voice is on its overtone or gliding to it, however that came about" {
   set_time_limit(120s)
-  before = Before.all[each(0..Before.all.size)]
+  before = each(Before.all)
   tab = open_tab("/?tune={before.overtone}.500")
   letter = ["A", "S", "D", "F", "G"][before.overtone - 6]
   for button in [

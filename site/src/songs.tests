@@ -12,8 +12,8 @@ fn mouth_of(note: Note, drone: Drone) -> Mouth {
 }
 
 test "every note of a song reaches its mouth, and whistles for at least its last 50 ms" {
-  notes = Song.all[each(0..Song.all.size)].tune().notes
-  drone = Drone.all[each(0..Drone.all.size)]
+  notes = each(Song.all).tune().notes
+  drone = each(Drone.all)
 
   // With Repeat on, the first note follows the last.
   var from = mouth_of(notes[notes.size - 1], drone)

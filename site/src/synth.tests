@@ -122,8 +122,8 @@ fn restless_blocks(drone: Drone, sample_rate: SampleRate, pace: Pace) -> List<Bl
 const common_rates: List<SampleRate> = [8000, 44_100, 48_000, 96_000]
 
 test "a gliding mouth gives the plain voice's samples, over every drone and at each common rate" {
-  sample_rate = common_rates[each(0..common_rates.size)]
-  drone = Drone.all[each(0..Drone.all.size)]
+  sample_rate = each(common_rates)
+  drone = each(Drone.all)
   expect_plain_voice(restless_blocks(drone, sample_rate, :unhurried), sample_rate)
 }
 
@@ -166,7 +166,7 @@ test "the overtone that's named is heard 8 dB above its neighbors" {
 
 test "every learned overtone is heard with the margin that's shown for it, softened or not" {
   softening: Softening = each(0, 12)
-  drone = Drone.all[each(0..Drone.all.size)]
+  drone = each(Drone.all)
   step = pitch.hertz(drone.centihertz)
   for overtone in pitch.overtones() {
     shape = ear.mouth_for(overtone, drone) else continue
@@ -233,7 +233,7 @@ fn expect_softened(shape: Mouth, drone: Drone, softening: Softening) {
 }
 
 test "every learned overtone is softened by the amount that's set, and its drone by nothing" {
-  drone = Drone.all[each(0..Drone.all.size)]
+  drone = each(Drone.all)
   softening: Softening = each(1, 12)
   for overtone in pitch.overtones() {
     expect_softened(ear.mouth_for(overtone, drone) else continue, drone, softening)

@@ -35,14 +35,16 @@ test "Escape stops the voice and keeps Undo, whichever control has the focus" {
   panic("Tab never reached the toast")
 }
 
+type Playing = held_drone | lingering_key | breath | song
+
 test "in a toast, Escape stops whatever is on, even if it's held, and only the next closes the toast" {
   set_time_limit(120s)
   tab = offering_undo()
-  match each(0..4) {
-    0 => tab.click("Hold the drone")
-    1 => tab.press("d")
-    2 => tab.click("Hear it")
-    else => for button in ["Taps", "Play"] { tab.click(button) }
+  match each(Playing.all) {
+    :held_drone => tab.click("Hold the drone")
+    :lingering_key => tab.press("d")
+    :breath => tab.click("Hear it")
+    :song => for button in ["Taps", "Play"] { tab.click(button) }
   }
 
   tab.press("f8")
