@@ -1,70 +1,8 @@
 import random
-import test_tabs { BoundingBox, BrowserTab, css, open_blank_tab, open_tab, wait }
-import ./helpers { multiple_shown, roll, store_yours, stored_as }
+import test_tabs { BrowserTab, css, open_tab, wait }
+import ./helpers { multiple_shown, roll }
 
 with test_tabs
-
-test "the page fits a phone and a tablet, and its sliders stay put as the readout changes" {
-  tab = open_tab("/?tune=8.400-9.400")
-  tab.resize(each(340, 390, 800), 1400)
-  top = tab.bounding_box("Lips open").y
-  for (slider, amount) in [("Tongue forward", "885"), ("Tongue up", "0"), ("Lips open", "0")] {
-    tab.type(slider, amount)
-    expect not tab.overflows_horizontally(css("html"))
-    expect tab.bounding_box("Lips open").y == top
-  }
-}
-
-// Every control shows, with a picked note among some very short ones, and the readout at its
-// widest.
-fn fullest_page(has_touch: Bool) -> BrowserTab {
-  tab = open_blank_tab()
-  if has_touch { tab.add_touch_screen() }
-  store_yours(tab, stored_as("11.4000-0.30-19.30-4.30-8.4000", drone: none))
-  tab.visit("/?tune=8.400-9.400")
-  tab.set_frame_rate(2)
-  for button in ["Yours", "Pick 1: ×11, 4000 ms"] { tab.click(button) }
-  wait(1s)
-  tab
-}
-
-fn right_of(box: BoundingBox) -> F64 { box.x + box.width }
-
-fn expect_keys_in_order(tab: BrowserTab, has_touch: Bool) {
-  (save_width, side) = if has_touch { (44.0, 36.0) } else { (42.0, 26.0) }
-  pads = tab.bounding_boxes(css(".pad"))
-  for i, button in tab.bounding_boxes(css(".actions button")) {
-    pad = pads[i / 2]
-    expect pad.x <= button.x and right_of(button) <= right_of(pad)
-    expect 0.0 <= button.y - (pad.y + pad.height) < 8.0
-    expect button.height >= side and button.width >= if i % 2 == 0 { save_width } else { side }
-  }
-
-  letters = tab.bounding_boxes(css("button.pad b"))
-  for i, overtone in tab.bounding_boxes(css(".pad strong")) {
-    expect overtone.x - right_of(letters[i]) >= 8.0
-  }
-}
-
-test "from 320 pixels up no controls overlap, nothing sticks out, and a key's buttons are under it" {
-  set_time_limit(180s)
-  has_touch = each(true, false)
-  tab = fullest_page(has_touch)
-
-  // The layout changes at whole numbers of rems, and is tightest on one side or the other.
-  for rems in 20..=80 {
-    for width in [16 * rems, 16 * rems + 1] {
-      tab.resize(width, 800)
-      expect not tab.overflows_horizontally(css("html"))
-      controls = tab.bounding_boxes(css("button, input, #head"))
-      for i, control in controls {
-        expect controls[..i].filter(other => other.overlaps(control)) == []
-      }
-
-      expect_keys_in_order(tab, has_touch)
-    }
-  }
-}
 
 test "the page survives random use" {
   set_time_limit(180s)

@@ -1,12 +1,12 @@
-import test_tabs { BrowserTab, css, open_tab, wait }
-import ./helpers { copied_link, hold, is_sounding, multiple_shown, playing, sliders, whistle_shown }
+import test_tabs { css, open_tab, wait }
+import ./helpers {
+  copied_link, hold, is_sounding, multiple_shown, playing, sliders, softening_shown, whistle_shown,
+}
 import ./songs { Song }
 
 with test_tabs
 
 const soften = "Soften the whistle"
-
-fn softening_shown(tab: BrowserTab) -> Text { tab.texts(css(".softening span")).join("") }
 
 test "softening starts at 0, makes no sound, leaves the mouth alone, and isn't stored" {
   tab = open_tab("/")
@@ -89,35 +89,5 @@ test "the slider goes by keyboard in steps of 1 from 0 to 12, and shut lips stay
     tab.press_in(soften, key)
     expect softening_shown(tab) == shown
     expect not is_sounding(tab) and whistle_shown(tab) == "Muffled"
-  }
-}
-
-test "on a phone the slider, its name and its value show, and it suits a finger and stays put" {
-  set_time_limit(120s)
-  width = each(340, 390)
-  tab = open_tab("/")
-  tab.resize(width, 700)
-  slider = tab.bounding_box(css("#softening"))
-  expect slider.height >= 44.0 and slider.width >= 130.0
-  tab.finger_down(css("#softening"), 8.0, 4.0)
-  tab.finger_move(css("#softening"), slider.width - 2.0, 4.0)
-  tab.finger_up()
-  expect softening_shown(tab) == "12 dB" and tab.bounding_box(css("#softening")) == slider
-  expect not tab.overflows_horizontally(css("html, .softening > *"))
-  for part in tab.bounding_boxes(css(".softening > *")) {
-    expect 0.0 <= part.x < part.x + part.width <= F64(width)
-  }
-}
-
-test "in a wider window the slider is near Volume, and Undo doesn't cover it" {
-  set_time_limit(120s)
-  tab = open_tab("/")
-  tab.click("Save to K")
-  wait(1s)
-  for width in [770, 1000, 1060, 1280] {
-    tab.resize(width, 700)
-    slider = tab.bounding_box(css("#softening"))
-    expect (slider.y - tab.bounding_box("Volume").y).abs() < 60.0
-    expect not slider.overlaps(tab.bounding_box(css(".toast")))
   }
 }

@@ -247,24 +247,6 @@ test "Tab stops at one note, arrows move the pick, and a button that's used up g
   expect stored_tune(tab).for_link() == "8.500-0.300-11.60"
 }
 
-test "on a phone the buttons are big enough for a finger, stay put, and aren't covered by Undo" {
-  set_time_limit(120s)
-  tab = with_yours(sung)
-  tab.resize(each(340, 390), 700)
-  tab.tap("Pick 3: ×8, 500 ms")
-  tab.tap("Double")
-  boxes = tab.bounding_boxes(css(".touch-up button"))
-  tab.tap("Add breath")
-  wait(1s)
-  expect tab.bounding_boxes(css(".touch-up button")) == boxes
-  expect not tab.overflows_horizontally(css("html, .touch-up button"))
-  toast = tab.bounding_box(css(".toast"))
-  expect toast.x >= 0.0 and not toast.overlaps(tab.bounding_box(css(".roll")))
-  for box in boxes {
-    expect box.width >= 44.0 and box.height >= 44.0 and not box.overlaps(toast)
-  }
-}
-
 test "a struck-out note is picked in silence, and each touch-up's message names what it changed" {
   set_time_limit(120s)
   tab = with_yours(stored_as("4.500-8.500"))

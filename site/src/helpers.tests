@@ -99,6 +99,8 @@ pub fn multiple_shown(tab: BrowserTab) -> Text { whistle_shown(tab).cut(' ').0 }
 // The frequency that's named, such as "587.32 Hz", or else a hint.
 pub fn hertz_shown(tab: BrowserTab) -> Text { tab.texts(css("#whistle dd"))[1].cut(',').0 }
 
+pub fn softening_shown(tab: BrowserTab) -> Text { tab.texts(css(".softening span")).join("") }
+
 pub fn is_sounding(tab: BrowserTab) -> Bool { tab.count(css("main.singing")) == 1 }
 
 // The multiple that's named while the voice is on, or else "silence".
@@ -122,8 +124,13 @@ fn amount_of(tab: BrowserTab, slider: Str) -> Amount {
   Amount.of(tab.value(slider).to_int() else -1) else panic("a slider holds an amount")
 }
 
-// A flick drops the tongue by 350, and the notes in these tests have it near the roof.
-pub fn is_flicking(tab: BrowserTab) -> Bool { amount_of(tab, "Tongue up") <= 650 }
+// A flick drops the tongue by 350, and the notes in these tests have it near the roof. It has to
+// break the whistle too, or the repeat wouldn't be heard.
+pub fn is_flicking(tab: BrowserTab) -> Bool {
+  has_dropped = amount_of(tab, "Tongue up") <= 650
+  if has_dropped { expect multiple_shown(tab) == "None" }
+  has_dropped
+}
 
 pub fn golden_numbers(tab: BrowserTab) -> List<Text> { tab.texts(css(".numbers button")) }
 

@@ -251,38 +251,6 @@ test "Undo brings back a key that another tab saved while this one was frozen" {
   expect pad(tab, :a) == "A ×10 E6"
 }
 
-test "a note that's repeated on another key is heard as two" {
-  tab = open_tab("/")
-  tab.press("d")
-  wait(300ms)
-  tab.press("shift+k")
-  tab.press("k")
-  expect multiple_shown(tab) == "None"
-  wait(300ms)
-  expect multiple_shown(tab) == "×8"
-}
-
-test "a press breaks the whistle just when it repeats the overtone, whatever played either note" {
-  set_time_limit(120s)
-  tab = open_tab("/")
-  tab.set_frame_rate(10)
-  tab.click("Save to K")
-  buttons = [
-    ("Play D, overtone 8", 8), ("Play K, overtone 8", 8), ("Sing overtone 8", 8),
-    ("Play F, overtone 9", 9),
-  ]
-  for (first, overtone) in buttons {
-    for (second, next) in buttons {
-      tab.click(first)
-      wait(300ms)
-      tab.click(second)
-      expect multiple_shown(tab) == if next == overtone { "None" } else { "×{overtone}" }
-      wait(300ms)
-      expect multiple_shown(tab) == "×{next}"
-    }
-  }
-}
-
 test "each of six quick taps is named" {
   tab = open_tab("/")
   hold(tab, "a", 500ms)

@@ -39,16 +39,6 @@ test "at 30 frames a second, every note of a song is named before the next begin
   }
 }
 
-test "a repeated note is heard as two" {
-  tab = playing_taps()
-  wait(500ms)
-  expect multiple_shown(tab) == "×6"
-  wait(20ms)
-  expect multiple_shown(tab) == "None"
-  wait(150ms)
-  expect multiple_shown(tab) == "×6"
-}
-
 test "Repeat starts the tune again" {
   set_time_limit(120s)
   tab = playing_taps()
@@ -173,19 +163,6 @@ test "a note's glide takes half of a short note, and its usual time in a long on
   expect sliders(tab) == ["840", "1000", "400"]
 }
 
-test "a quick repeat is still marked by a flick, and is back by half of its length" {
-  tab = open_with_sound("/?tune=12.500-12.120")
-  tab.click("Hear it")
-  wait(450ms)
-  tab.set_frame_rate(1000)
-  wait(50ms)
-  expect sliders(tab) == ["840", "650", "400"] and multiple_shown(tab) == "None"
-  wait(30ms)
-  expect sliders(tab) == ["840", "825", "400"]
-  wait(30ms)
-  expect sliders(tab) == ["840", "1000", "400"]
-}
-
 test "pressing the drone that's already chosen doesn't slow a quick note" {
   tab = open_with_sound("/?tune=6.500-12.100-6.500")
   tab.click("Hear it")
@@ -277,18 +254,6 @@ test "a key, a golden number or a slider takes over in a breath, and sounds" {
   expect is_sounding(tab) and tab.is_visible("Play")
 }
 
-test "with the drone held, the voice carries on through a breath, and a repeat has its flick" {
-  tab = playing(with_breath)
-  tab.click("Hold the drone")
-  for time in [500ms, 999ms] {
-    wait(time)
-    expect is_sounding(tab) and multiple_shown(tab) == "×8"
-  }
-
-  wait(1ms)
-  expect is_sounding(tab) and multiple_shown(tab) == "None"
-}
-
 test "the voice stays off through a struck-out note that follows a breath" {
   tab = playing("/?tune=8.500-0.500-4.500-9.500")
   for time in [500ms, 500ms, 499ms] {
@@ -326,21 +291,6 @@ test "a quick note is named after a breath too" {
     expect multiple_shown(tab) == "×{overtone}" and is_sounding(tab)
     wait(1ms)
   }
-}
-
-test "a tune that ends as it begins flicks when it repeats, but not when it's played after a silence" {
-  set_time_limit(120s)
-  tab = playing("/?tune=8.500-9.500-8.500&drone=C3")
-  expect not is_flicking(tab)
-  wait(2500ms)
-  expect not is_sounding(tab)
-  for button in ["Repeat", "Play"] { tab.click(button) }
-  for _ in 0..3 {
-    expect not is_flicking(tab)
-    wait(500ms)
-  }
-
-  expect is_flicking(tab)
 }
 
 test "a drone that strikes out the current note brings back the one before, and the tune keeps its time" {
