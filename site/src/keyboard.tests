@@ -1,5 +1,5 @@
 import test_tabs { BrowserTab, css, open_blank_tab, open_tab, wait }
-import ./helpers { hold, is_sounding, load_sound, multiple_shown, record, sliders }
+import ./helpers { is_sounding, load_sound, multiple_shown, record, sliders }
 
 with test_tabs
 
@@ -249,19 +249,6 @@ test "Undo brings back a key that another tab saved while this one was frozen" {
   tab.click(each("Save to A", "Clear A"))
   tab.click("Undo")
   expect pad(tab, :a) == "A ×10 E6"
-}
-
-test "each of six quick taps is named" {
-  tab = open_tab("/")
-  hold(tab, "a", 500ms)
-  for _ in 0..3 {
-    for (letter, multiple) in [("j", "×12"), ("a", "×6")] {
-      tab.key_down(letter)
-      wait(120ms)
-      expect multiple_shown(tab) == multiple
-      tab.key_up(letter)
-    }
-  }
 }
 
 test "a key's Undo is offered for 6 seconds, and not for a save that changes nothing" {

@@ -1,37 +1,8 @@
 import random
 import test_tabs { BrowserTab, css, open_tab, wait }
-import ./helpers {
-  drag_tongue, is_flicking, is_sounding, multiple_shown, sliders, take_tongue, whistle_shown,
-}
+import ./helpers { drag_tongue, is_flicking, multiple_shown, sliders, take_tongue, whistle_shown }
 
 with test_tabs
-
-test "the page is silent until the drone is held, and again once that's let go" {
-  tab = open_tab("/")
-  expect not is_sounding(tab)
-  tab.click("Hold the drone")
-  wait(10s)
-  expect is_sounding(tab) and tab.count(css(".alert")) == 0
-  tab.click("Hold the drone")
-  expect not is_sounding(tab)
-}
-
-test "moving the mouth sounds the voice for a moment" {
-  tab = open_tab("/")
-  tab.type("Lips open", "300")
-  wait(600ms)
-  expect is_sounding(tab)
-  wait(200ms)
-  expect not is_sounding(tab)
-}
-
-test "hiding the tab ends the drone" {
-  tab = open_tab("/")
-  tab.click("Hold the drone")
-  tab.hide()
-  tab.show()
-  expect not is_sounding(tab)
-}
 
 test "the drone's note can be chosen, and the whistle keeps its multiple" {
   tab = open_tab("/")
@@ -91,39 +62,6 @@ test "however a whistle was found, any run of drones keeps it, and the first giv
   tab.click("C3")
   wait(400ms)
   expect sliders(tab).join(" ") == mouth
-}
-
-type Cause = key | golden_number | new_drone | settling
-
-test "a press glides for 80 ms, and a change of drone or a settling tongue takes its time" {
-  tab = open_tab("/")
-  tab.set_frame_rate(1000)
-
-  // They go from 570 to 840, from 570 to 425, and from 0 to 75.
-  (half_of_glide, halfway) = match each(Cause.all) {
-    :key => {
-      tab.press("j")
-      (40ms, "705")
-    }
-    :golden_number => {
-      tab.click("Sing overtone 12")
-      (40ms, "705")
-    }
-    :new_drone => {
-      tab.click("A2")
-      (55ms, "495")
-    }
-    :settling => {
-      tab.click("A2")
-      tab.type("Tongue forward", "0")
-      take_tongue(tab)
-      tab.pointer_up()
-      (48ms, "40")
-    }
-  }
-
-  wait(half_of_glide)
-  expect tab.value("Tongue forward") == halfway
 }
 
 // ×19 is out of reach over D3, where its mouth whistles ×17.

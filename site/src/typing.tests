@@ -1,5 +1,5 @@
-import test_tabs { BrowserTab, css, wait }
-import ./helpers { is_sounding, open_with_sound }
+import test_tabs { BrowserTab, css, open_tab, wait }
+import ./helpers { is_sounding, open_with_sound, record, roll }
 
 with test_tabs
 
@@ -57,4 +57,20 @@ test "in a toast, Escape stops whatever is on, even if it's held, and only the n
   tab.press("escape")
   wait(1s)
   expect not tab.is_visible("Undo")
+}
+
+test "with the focus on Undo, Escape stops the tune and the drone, and leaves Undo on offer" {
+  set_time_limit(120s)
+  tab = open_tab("/")
+  record(tab, ["a", "s"])
+  record(tab, ["d", "f", "g"])
+  for button in ["Repeat", "Hold the drone", "Play"] { tab.click(button) }
+  tab.press("f8")
+  expect tab.is_focused("Undo") and tab.is_visible("Stop")
+  tab.press("escape")
+  expect tab.is_visible("Play") and not is_sounding(tab)
+  expect tab.attribute("Hold the drone", "aria-pressed") == "false"
+  wait(1s)
+  tab.click("Undo")
+  expect roll(tab) == "6 7"
 }
