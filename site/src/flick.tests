@@ -1,8 +1,8 @@
 // The flick of the tongue that marks a repeated note.
 import test_tabs { BrowserTab, becomes_true, open_tab, wait }
 import ./helpers {
-  copied_link, is_flicking, is_sounding, load_sound, multiple_shown, open_with_sound, playing,
-  sliders, take_lip, take_tongue,
+  copied_link, heard, is_flicking, is_sounding, load_sound, multiple_shown, open_with_sound,
+  playing, sliders, stored_as, take_lip, take_tongue, with_yours,
 }
 
 with test_tabs
@@ -82,6 +82,27 @@ test "Hear it starts the voice without a flick, even when it brings back the tun
   tab.click("A2")
   wait(1s)
   tab.click("Hear it")
+  expect is_sounding(tab) and not is_flicking(tab)
+}
+
+test "Hear it starts afresh after Stop, and so doesn't flick for the note that was last sung" {
+  tab = playing("/?tune=8.500&drone=C3")
+  for button in ["Stop", "A2"] { tab.click(button) }
+  wait(1s)
+  tab.click("Hear it")
+  expect is_sounding(tab) and not is_flicking(tab)
+}
+
+// Over A2, the tune that's left would have gone back to its ×8.
+test "a tune that's chosen along with its drone doesn't flick for a note of the one that it replaces" {
+  tab = with_yours(stored_as("8.300-5.4000"))
+  tab.visit("/?tune=8.500&drone=A2")
+  load_sound(tab)
+  tab.set_frame_rate(10)
+  for button in ["Yours", "Play"] { tab.click(button) }
+  wait(1s)
+  expect heard(tab) == "×5"
+  tab.click("Sent to you")
   expect is_sounding(tab) and not is_flicking(tab)
 }
 

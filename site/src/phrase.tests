@@ -1,6 +1,6 @@
 // What the page sings in a struck-out note, and as the drone changes in a tune.
 import random
-import test_tabs { wait }
+import test_tabs { css, wait }
 import ./helpers {
   heard, hertz_shown, is_flicking, is_sounding, multiple_shown, open_with_sound, playing, sliders,
   struck_out, whistle_shown,
@@ -116,6 +116,15 @@ test "a tune that's chosen in place of one that's playing holds none of its note
   expect heard(tab) == "×6"
   tab.click(each("Sent to you", "Hear it"))
   expect heard(tab) == "silence" and tab.is_visible("Stop")
+}
+
+test "choosing the tune that's playing brings back its drone and its struck-out note, and it plays on" {
+  tab = playing("/?tune=8.500-5.4000&drone=C3", after: ["A2"])
+  wait(1s)
+  expect heard(tab) == "×8"
+  tab.click(each("Sent to you", "Hear it"))
+  wait(400ms)
+  expect heard(tab) == "×5" and tab.texts(css(".current")) == ["5"]
 }
 
 // Each drone, with the lowest and highest overtones that are in reach over it.
