@@ -1,11 +1,11 @@
-test "every learned mouth whistles its overtone, and 6 to 14 are learned over every drone" {
-  for drone in Drone.all {
-    for overtone in pitch.overtones() {
-      if mouth_for(overtone, drone) is some(shape) {
-        expect Spectrum.of_mouth(shape, drone).whistle()?.overtone == overtone
-      } else {
-        expect overtone is not 6..=14
-      }
+test "every learned mouth whistles its overtone, and just those that are in reach are learned" {
+  (drone, lowest, highest) =
+    each((Drone.a2, 6, 17), (Drone.b2, 5, 19), (Drone.c3, 5, 19), (Drone.d3, 4, 18))
+  for overtone in pitch.overtones() {
+    found = mouth_for(overtone, drone)
+    expect (found is not none) == (lowest <= overtone <= highest)
+    if found is some(shape) {
+      expect Spectrum.of_mouth(shape, drone).whistle()?.overtone == overtone
     }
   }
 }

@@ -1,6 +1,7 @@
 test "a key never whistles any overtone but its own" (voicing: Voicing, drone: Drone) {
   shape = voicing.mouth_over(drone) else {
-    expect voicing.overtone is not 6..=14
+    // ear.tests says just which overtones have no learned mouth.
+    expect ear.mouth_for(voicing.overtone, drone) is none
     return
   }
 

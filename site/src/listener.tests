@@ -54,8 +54,8 @@ test "an overtone that a drone brings is no note, until a hand finds it or takes
   expect link_of([(0, hold(8)), (500, drift(10)), (800, drift(8)), (900, hold(8))]) == "8.2000"
 }
 
-// A plain model, from the ticket's words. It writes out what sounded in every millisecond, and then
-// looks back and forth through that for the notes.
+// A plain model of README.md's rules for recording. It writes out what sounded in every
+// millisecond, and then looks back and forth through that for the notes.
 data Instant {
   press: Voicing? = none,
   named: Voicing? = none,

@@ -31,8 +31,7 @@ test "every note of a song reaches its mouth, and whistles for at least its last
   }
 }
 
-test "a song's first note outlasts the longest glide, since it may start from any mouth" {
-  for song in Song.all {
-    expect song.tune().notes[0].milliseconds >= 280 + shortest_whistle
-  }
+// A first note may start from any mouth, and that proof covers them all for a note of 100 ms.
+test "a song's first note is long enough for quick_note_is_whistled" {
+  for song in Song.all { expect song.tune().notes[0].milliseconds >= 100 }
 }

@@ -199,7 +199,7 @@ test "closing the lips never makes a softened voice louder" (
   expect_no_louder_closed(shape, drone, softening)
 }
 
-test "nor does closing lips that let out only a trace of ×32" {
+test "closing lips that let out only a trace of ×32 doesn't make a softened voice louder" {
   expect_no_louder_closed(Mouth { reach: 20, lift: 1, lips: 4 }, :a2, 7)
 }
 

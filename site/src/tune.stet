@@ -18,13 +18,13 @@ Note is Json
 
 pub fn Note.is_breath(self) -> Bool { @voicing is none }
 
-pub fn Note.name(self) -> Text { "×{(@voicing else return "Breath").overtone}" }
+pub fn Note.name(self) -> Text {
+  if @voicing is some(voicing) { "×{voicing.overtone}" } else { "Breath" }
+}
 
 // The songs have no drone of their own, and nor do older links and recordings.
 pub data Tune { notes: List<Note> = [], drone: Drone? = none } where notes.size <= most_notes
 Tune is Json
-
-pub fn Tune.milliseconds(self) -> Int { @notes.sum(note => note.milliseconds) }
 
 // How many notes it has, apart from its breaths.
 pub fn Tune.sung_count(self) -> Int { @notes.count(note => not note.is_breath()) }

@@ -33,7 +33,8 @@ test "a damaged link is refused" {
 }
 
 test "a link may have 200 notes, and no more" {
-  expect Tune.parse("8.100-".repeat(199) + "8.100")?.milliseconds() == 20_000
+  note = Note { voicing: Voicing { overtone: 8 }, milliseconds: 100 }
+  expect Tune.parse("8.100-".repeat(199) + "8.100")?.notes == List.filled(200, note)
   expect Tune.parse("8.100-".repeat(200) + "8.100") is none
 }
 
