@@ -1,6 +1,8 @@
 import random
 import test_tabs { BrowserTab, css, open_tab, wait }
-import ./helpers { multiple_shown, roll }
+import ./helpers {
+  heard, is_sounding, multiple_shown, open_with_sound, record, roll, whistle_shown,
+}
 
 with test_tabs
 
@@ -141,4 +143,33 @@ test "Undo goes back through every change in a quick run of them, of keys or of 
   }
 
   expect not tab.is_visible("Undo")
+}
+
+test "README.md's first tune goes as it says" {
+  tab = open_tab("/")
+  tab.click("Hold the drone")
+  expect is_sounding(tab) and whistle_shown(tab) == "×8 = C6"
+  record(tab, ["d", "f", "g", "j"])
+  expect tab.is_visible("Recorded 4 notes.") and roll(tab) == "8 9 10 12"
+}
+
+test "README.md's link plays as it says" {
+  tab = open_with_sound("/?tune=8.500-9.500-10.500-0.300-12.1000&drone=C3")
+  tab.set_frame_rate(10)
+  expect tab.has_text(css("p.row"), "Someone sent you a tune.")
+  tab.click("Hear it")
+  for (sound, length) in [
+    ("×8", 500ms),
+    ("×9", 500ms),
+    ("×10", 500ms),
+    ("silence", 300ms),
+    ("×12", 1s),
+  ] {
+    wait(length - 1ms)
+    expect heard(tab) == sound
+    wait(1ms)
+  }
+
+  expect tab.texts(css("#drone dd")) == ["C3", "130.81 Hz"]
+  expect tab.texts(css("#whistle dd")) == ["×12 = G6", "1569.72 Hz, and 13 dB above its neighbors"]
 }
